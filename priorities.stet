@@ -6,4 +6,4 @@ pub module
 must be proved
 must only panic explicitly
 
-part parts/truncation
+part parts/truncation, parts/collapses
