@@ -1,0 +1,96 @@
+// Goes through a configuration without knowing its type.
+
+part of priorities
+
+// A type that can be searched for priorities. Most need no line for this, since they meet it by
+// their shape. In each member, `is_marked` says whether a rule has marked this value as a priority.
+pub trait Config: Copy reads {
+  // The values of the priorities inside, in the order of their declarations.
+  spec priority_values(self, is_marked: Bool) -> [u8]
+
+  internal collect(self, path: Str, is_marked: Bool, edit found: List<Field>)
+    claim values_of(found) == values_of(old found) + @priority_values(is_marked)
+}
+
+// A type that holds no priorities, and so isn't looked into.
+pub trait Opaque {}
+
+Bool is Opaque
+Char is Opaque
+Int is Opaque
+i8 is Opaque
+i16 is Opaque
+i32 is Opaque
+i128 is Opaque
+u16 is Opaque
+u32 is Opaque
+u64 is Opaque
+F32 is Opaque
+F64 is Opaque
+Str is Opaque
+Text is Opaque
+Duration is Opaque
+Moment is Opaque
+
+spec fn values_of(fields: [Field]) -> [u8] { fields.map(field => field.value) }
+
+// A tuple's parts have no names, so they go by their positions.
+fn part_path(parent: Str, name: Str, index: Int) -> Text {
+  step: Text = if name.is_empty() { "{index}" } else { name }
+  if parent.is_empty() { step } else { "{parent}.{step}" }
+}
+
+pub u8 is Config {
+  spec fn priority_values(self, is_marked: Bool) -> [u8] {
+    if is_marked { [self] } else { [] }
+  }
+
+  fn collect(self, path: Str, is_marked: Bool, edit found: List<Field>) {
+    if is_marked { found.push(Field { path, value: self }) }
+  }
+}
+
+every Opaque is Config {
+  spec fn priority_values(self, _is_marked: Bool) -> [u8] { [] }
+
+  fn collect(self, _path: Str, _is_marked: Bool, edit _found: List<Field>) {}
+}
+
+// A field's own `where` gives it a refined type, so that's found here too.
+every wrapper of Config is Config {
+  spec fn priority_values(self, is_marked: Bool) -> [u8] {
+    var values: [u8] = []
+    for part in Self {
+      values = values + self[part].priority_values(is_marked or has_mark<Self>)
+    }
+
+    values
+  }
+
+  fn collect(self, path: Str, is_marked: Bool, edit found: List<Field>) {
+    for part in Self {
+      self[part].collect(path, is_marked or has_mark<Self>, edit found)
+    }
+  }
+}
+
+every record of Config is Config {
+  spec fn priority_values(self, _is_marked: Bool) -> [u8] {
+    var values: [u8] = []
+    for part in Self {
+      values = values + self[part].priority_values(marked_fields<Self>[part.index])
+    }
+
+    values
+  }
+
+  fn collect(self, path: Str, _is_marked: Bool, edit found: List<Field>) {
+    for part in Self {
+      self[part].collect(
+        part_path(path, part.name, part.index),
+        marked_fields<Self>[part.index],
+        edit found,
+      )
+    }
+  }
+}

@@ -1,0 +1,78 @@
+import priorities { Config, Opaque, Priority, find_fields }
+
+fn listed(config: any Config) -> Text {
+  find_fields(config).map(field => "{field.path}={field.value}").join(" ")
+}
+
+data Uart { baud: u32, priority: Priority, stop_bits: u8 }
+data Serial { console: Uart, modem: Uart }
+data Board { name: Text, tick: Priority, serial: Serial }
+
+test "priorities are found through nested sections, and other bytes aren't" {
+  console = Uart { baud: 9600, priority: 2, stop_bits: 1 }
+  modem = Uart { baud: 300, priority: 3, stop_bits: 2 }
+  board = Board { name: "demo", tick: 1, serial: Serial { console, modem } }
+  expect listed(board) == "tick=1 serial.console.priority=2 serial.modem.priority=3"
+}
+
+type TaskPriority = u8 where it >= 1, "is the idle task's", it <= 200, "priority"
+type DmaPriority = distinct Priority
+
+data Marks {
+  own_rule: u8 where it < 100, "priority",
+  named_type: TaskPriority,
+  narrowed: Priority where it >= 3,
+  distinct_type: DmaPriority,
+  capitalized: u8 where it < 100, "Priority",
+  record_rule: u8,
+} where 1 <= record_rule <= 99, "priority"
+
+test "a mark may be on the field, on its type or on the record" {
+  marks = Marks {
+    own_rule: 1,
+    named_type: 2,
+    narrowed: 3,
+    distinct_type: DmaPriority(4),
+    capitalized: 5,
+    record_rule: 6,
+  }
+
+  expect listed(marks)
+    == "own_rule=1 named_type=2 narrowed=3 distinct_type=4 capitalized=5 record_rule=6"
+}
+
+data Lookalikes {
+  priority: u8,
+  ranged: u8 where it <= 0xff,
+  grouping: u8 where it < 8, "priority grouping is from 0 to 7",
+} where priority < 100, "is too high"
+
+test "a name, a range or another message isn't a mark" {
+  expect listed(Lookalikes { priority: 1, ranged: 2, grouping: 3 }) == ""
+}
+
+data Wrapped { pair: (u8, Priority), boxed: Box<Priority>, shared: Frozen<Uart> }
+
+test "a tuple's parts go by position, and a Box or a Frozen adds nothing to a path" {
+  uart = Uart { baud: 9600, priority: 4, stop_bits: 1 }
+  wrapped = Wrapped { pair: (1, 2), boxed: Box<Priority>.of(3), shared: Frozen.of(uart) }
+  expect listed(wrapped) == "pair.1=2 boxed=3 shared.priority=4"
+}
+
+type Spare { priority: Priority }
+Spare is Opaque
+
+data Misc { label: Str, gain: F64, is_on: Bool, period: Duration, count: Size, spare: Spare }
+
+test "other values are passed over, and so is a type that says it's opaque" {
+  misc = Misc {
+    label: "a",
+    gain: 0.5,
+    is_on: true,
+    period: 1s,
+    count: 3,
+    spare: Spare { priority: 1 },
+  }
+
+  expect listed(misc) == ""
+}
