@@ -6,9 +6,33 @@ pub module
 must be proved
 must only panic explicitly
 
-import type_parts { Rule }
+import type_parts { Rule, Unmet }
 
 part parts/truncation, parts/collapses, parts/marks, parts/walk
+
+pub data Report<T> { truncated: T, collapses: List<Collapse> }
+
+// Returns the configuration as a chip that implements `width` bits would hold it, and the groups of
+// priorities whose order that loses. It fails if the truncated values break a rule of the
+// configuration's own types. `find_collapses(find_fields(config), width)` still gives the groups.
+pub fn check<T: Config>(config: T, width: Width) -> Report<T> fails BrokenRule {
+  claim if succeeds {
+    result.truncated.priority_values(false) == truncate_each(config.priority_values(false), width)
+  }
+
+  claim if succeeds {
+    result.collapses == find_collapses(find_fields(config), width)
+  }
+
+  claim if width == 8 {
+    succeeds and identical(result.truncated, config) and result.collapses.is_empty()
+  }
+
+  Report {
+    truncated: config.truncated("", false, width),
+    collapses: find_collapses(find_fields(config), width),
+  }
+}
 
 // Returns every priority field in a configuration, in the order of their declarations.
 pub fn find_fields<T: Config>(config: T) -> List<Field> {

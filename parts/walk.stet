@@ -4,12 +4,30 @@ part of priorities
 
 // A type that can be searched for priorities. Most need no line for this, since they meet it by
 // their shape. In each member, `is_marked` says whether a rule has marked this value as a priority.
-pub trait Config: Copy reads {
+pub trait Config: Copy reads, builds {
   // The values of the priorities inside, in the order of their declarations.
   spec priority_values(self, is_marked: Bool) -> [u8]
 
   internal collect(self, path: Str, is_marked: Bool, edit found: List<Field>)
     claim values_of(found) == values_of(old found) + @priority_values(is_marked)
+
+  internal truncated(self, path: Str, is_marked: Bool, width: Width) -> Self fails BrokenRule
+    from self
+    claim if succeeds {
+      result.priority_values(is_marked) == truncate_each(@priority_values(is_marked), width)
+    }
+    claim if width == 8 { succeeds and identical(result, self) }
+}
+
+// Truncation made a value that its own type doesn't allow. `path` is empty for the whole
+// configuration, and `rule` is the condition as it's written.
+pub data BrokenRule { path: Text, rule: Text }
+
+BrokenRule is Shown {
+  fn text(self) -> Text {
+    subject = if @path.is_empty() { "the configuration" } else { @path[..] }
+    "once it's truncated, {subject} breaks its rule `{@rule}`"
+  }
 }
 
 // A type that holds no priorities, and so isn't looked into.
@@ -34,6 +52,10 @@ Moment is Opaque
 
 spec fn values_of(fields: [Field]) -> [u8] { fields.map(field => field.value) }
 
+spec fn truncate_each(values: [u8], width: Width) -> [u8] {
+  values.map(value => truncate(value, width))
+}
+
 // A tuple's parts have no names, so they go by their positions.
 fn part_path(parent: Str, name: Str, index: Int) -> Text {
   step: Text = if name.is_empty() { "{index}" } else { name }
@@ -48,12 +70,18 @@ pub u8 is Config {
   fn collect(self, path: Str, is_marked: Bool, edit found: List<Field>) {
     if is_marked { found.push(Field { path, value: self }) }
   }
+
+  fn truncated(self, _path: Str, is_marked: Bool, width: Width) -> u8 {
+    if is_marked { truncate(self, width) } else { self }
+  }
 }
 
 every Opaque is Config {
   spec fn priority_values(self, _is_marked: Bool) -> [u8] { [] }
 
   fn collect(self, _path: Str, _is_marked: Bool, edit _found: List<Field>) {}
+
+  fn truncated(self, _path: Str, _is_marked: Bool, _width: Width) -> Self { self }
 }
 
 // A field's own `where` gives it a refined type, so that's found here too.
@@ -70,6 +98,14 @@ every wrapper of Config is Config {
   fn collect(self, path: Str, is_marked: Bool, edit found: List<Field>) {
     for part in Self {
       self[part].collect(path, is_marked or has_mark<Self>, edit found)
+    }
+  }
+
+  fn truncated(self, path: Str, is_marked: Bool, width: Width) -> Self fails BrokenRule {
+    Self {
+      for part => self[part].truncated(path, is_marked or has_mark<Self>, width)
+    } catch Unmet(unmet) {
+      fail BrokenRule { path, rule: Self.facts.rules[unmet.rule].source }
     }
   }
 }
@@ -91,6 +127,18 @@ every record of Config is Config {
         marked_fields<Self>[part.index],
         edit found,
       )
+    }
+  }
+
+  fn truncated(self, path: Str, _is_marked: Bool, width: Width) -> Self fails BrokenRule {
+    Self {
+      for part => self[part].truncated(
+        part_path(path, part.name, part.index),
+        marked_fields<Self>[part.index],
+        width,
+      )
+    } catch Unmet(unmet) {
+      fail BrokenRule { path, rule: Self.facts.rules[unmet.rule].source }
     }
   }
 }
