@@ -6,9 +6,9 @@ pub module
 must be proved
 must only panic explicitly
 
-import type_parts { Rule, Unmet }
+import type_parts { Array, Optional, Rule, Unmet }
 
-part parts/truncation, parts/collapses, parts/marks, parts/walk
+part parts/truncation, parts/collapses, parts/marks, parts/walk, parts/collections
 
 pub data Report<T> { truncated: T, collapses: List<Collapse> }
 

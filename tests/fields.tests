@@ -1,8 +1,5 @@
-import priorities { Config, Opaque, Priority, find_fields }
-
-fn listed(config: any Config) -> Text {
-  find_fields(config).map(field => "{field.path}={field.value}").join(" ")
-}
+import priorities { Opaque, Priority }
+import ./helpers { listed }
 
 data Uart { baud: u32, priority: Priority, stop_bits: u8 }
 data Serial { console: Uart, modem: Uart }

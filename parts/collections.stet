@@ -1,0 +1,78 @@
+// Optionals, lists and arrays. A mark on one of these goes to each of its items.
+
+part of priorities
+
+pub Optional<T: Config> is Config {
+  spec fn priority_values(self, is_marked: Bool) -> [u8] {
+    if self is some(value) { value.priority_values(is_marked) } else { [] }
+  }
+
+  fn collect(self, path: Str, is_marked: Bool, edit found: List<Field>) {
+    if self is some(value) { value.collect(path, is_marked, edit found) }
+  }
+
+  fn truncated(self, path: Str, is_marked: Bool, width: Width) -> Self fails BrokenRule {
+    if self is some(value) { some(value.truncated(path, is_marked, width)) } else { none }
+  }
+}
+
+pub List<T: Config> is Config {
+  spec fn priority_values(self, is_marked: Bool) -> [u8] { values_in_items(self, is_marked) }
+
+  fn collect(self, path: Str, is_marked: Bool, edit found: List<Field>) {
+    collect_items(self, path, is_marked, edit found)
+  }
+
+  fn truncated(self, path: Str, is_marked: Bool, width: Width) -> Self fails BrokenRule {
+    var items = copy self
+    truncate_items(self, edit items, path, is_marked, width)
+    items
+  }
+}
+
+pub Array<T: Config, n> is Config {
+  spec fn priority_values(self, is_marked: Bool) -> [u8] { values_in_items(self, is_marked) }
+
+  fn collect(self, path: Str, is_marked: Bool, edit found: List<Field>) {
+    collect_items(self, path, is_marked, edit found)
+  }
+
+  fn truncated(self, path: Str, is_marked: Bool, width: Width) -> Self fails BrokenRule {
+    var items = copy self
+    truncate_items(self, edit items, path, is_marked, width)
+    items
+  }
+}
+
+spec fn values_in_items<T: Config>(items: [T], is_marked: Bool) -> [u8] {
+  items.flat_map(item => item.priority_values(is_marked))
+}
+
+fn collect_items<T: Config>(items: [T], path: Str, is_marked: Bool, edit found: List<Field>) {
+  claim values_of(found) == values_of(old found) + values_in_items(items, is_marked)
+
+  for at, item in items {
+    invariant values_of(found) == values_of(old found) + values_in_items(items[..at], is_marked)
+
+    item.collect("{path}[{at}]", is_marked, edit found)
+  }
+}
+
+fn truncate_items<T: Config>(items: [T], edit out: [T], path: Str, is_marked: Bool, width: Width)
+    fails BrokenRule {
+  from items
+  require out.size == items.size
+  claim if succeeds {
+    values_in_items(out, is_marked) == truncate_each(values_in_items(items, is_marked), width)
+  }
+
+  claim if width == 8 { succeeds and identical(out, items) }
+
+  for at, item in items {
+    invariant values_in_items(out[..at], is_marked)
+      == truncate_each(values_in_items(items[..at], is_marked), width)
+    invariant if width == 8 { identical(out[..at], items[..at]) }
+
+    out[at] = item.truncated("{path}[{at}]", is_marked, width)
+  }
+}
