@@ -58,7 +58,16 @@ spec fn truncate_each(values: [u8], width: Width) -> [u8] {
 
 // A tuple's parts have no names, so they go by their positions.
 fn part_path(parent: Str, name: Str, index: Int) -> Text {
-  step: Text = if name.is_empty() { "{index}" } else { name }
+  if name.is_empty() { joined(parent, "{index}") } else { joined(parent, name) }
+}
+
+// A case's only value needs no step of its own, unless it has a name.
+fn case_path(parent: Str, case: Str, case_size: Int, name: Str, index: Int) -> Text {
+  path = joined(parent, case)
+  if case_size == 1 and name.is_empty() { path } else { part_path(path, name, index) }
+}
+
+fn joined(parent: Str, step: Str) -> Text {
   if parent.is_empty() { step } else { "{parent}.{step}" }
 }
 
@@ -139,6 +148,42 @@ every record of Config is Config {
       )
     } catch Unmet(unmet) {
       fail BrokenRule { path, rule: Self.facts.rules[unmet.rule].source }
+    }
+  }
+}
+
+every variant of Config is Config {
+  spec fn priority_values(self, _is_marked: Bool) -> [u8] {
+    match self {
+      for case(held) => {
+        var values: [u8] = []
+        for part in case { values = values + held[part].priority_values(false) }
+        values
+      }
+    }
+  }
+
+  fn collect(self, path: Str, _is_marked: Bool, edit found: List<Field>) {
+    match self {
+      for case(held) => for part in case {
+        held[part].collect(
+          case_path(path, case.name, case.size, part.name, part.index),
+          false,
+          edit found,
+        )
+      }
+    }
+  }
+
+  fn truncated(self, path: Str, _is_marked: Bool, width: Width) -> Self fails BrokenRule {
+    match self {
+      for case(held) => case {
+        for part => held[part].truncated(
+          case_path(path, case.name, case.size, part.name, part.index),
+          false,
+          width,
+        )
+      }
     }
   }
 }
