@@ -3,6 +3,8 @@
 part of priorities
 
 pub Optional<T: Config> is Config {
+  can_be_marked = T.can_be_marked
+
   spec fn priority_values(self, is_marked: Bool) -> [u8] {
     if self is some(value) { value.priority_values(is_marked) } else { [] }
   }
@@ -17,6 +19,8 @@ pub Optional<T: Config> is Config {
 }
 
 pub List<T: Config> is Config {
+  can_be_marked = T.can_be_marked
+
   spec fn priority_values(self, is_marked: Bool) -> [u8] { values_in_items(self, is_marked) }
 
   fn collect(self, path: Str, is_marked: Bool, edit found: List<Field>) {
@@ -31,6 +35,8 @@ pub List<T: Config> is Config {
 }
 
 pub Array<T: Config, n> is Config {
+  can_be_marked = T.can_be_marked
+
   spec fn priority_values(self, is_marked: Bool) -> [u8] { values_in_items(self, is_marked) }
 
   fn collect(self, path: Str, is_marked: Bool, edit found: List<Field>) {

@@ -5,6 +5,11 @@ part of priorities
 // A type that can be searched for priorities. Most need no line for this, since they meet it by
 // their shape. In each member, `is_marked` says whether a rule has marked this value as a priority.
 pub trait Config: Copy reads, builds {
+  else "Give a record with private fields the line `T is priorities.Config \{ may read, build }`, or a type that holds no priorities `T is priorities.Opaque`."
+
+  // Whether it's a u8, or a collection of them.
+  const can_be_marked: Bool = false
+
   // The values of the priorities inside, in the order of their declarations.
   spec priority_values(self, is_marked: Bool) -> [u8]
 
@@ -72,6 +77,8 @@ fn joined(parent: Str, step: Str) -> Text {
 }
 
 pub u8 is Config {
+  can_be_marked = true
+
   spec fn priority_values(self, is_marked: Bool) -> [u8] {
     if is_marked { [self] } else { [] }
   }
@@ -95,6 +102,8 @@ every Opaque is Config {
 
 // A field's own `where` gives it a refined type, so that's found here too.
 every wrapper of Config is Config {
+  can_be_marked = wraps_markable<Self>()
+
   spec fn priority_values(self, is_marked: Bool) -> [u8] {
     var values: [u8] = []
     for part in Self {
@@ -186,4 +195,10 @@ every variant of Config is Config {
       }
     }
   }
+}
+
+fn wraps_markable<W: wrapper of Config>() -> Bool {
+  var can_be_marked = false
+  for _<F> in W { can_be_marked = F.can_be_marked }
+  can_be_marked
 }
