@@ -1,5 +1,7 @@
 // Laws that take more than one call to state. The package's users can't import this file.
-import ./priorities { Width, truncate }
+import ./priorities {
+  BrokenRule, Config, Field, Priority, Report, Width, check, find_fields, truncate,
+}
 
 pub proof fn order_is_never_reversed(lower: u8, higher: u8, width: Width) {
   require lower < higher
@@ -10,4 +12,58 @@ pub proof fn order_is_never_reversed(lower: u8, higher: u8, width: Width) {
 // A designer who flashes the truncated record gets just what it says: the chip changes it no more.
 pub proof fn a_level_is_stable(priority: u8, width: Width) {
   claim truncate(truncate(priority, width), width) == truncate(priority, width)
+}
+
+// A generic walk is only proved for the types that it's given, so this has one of each shape.
+pub data Controller {
+  name: Text,
+  tick: Priority,
+  uart: Uart,
+  tasks: List<Task>,
+  vectors: [Priority; 2],
+  watchdog: Priority?,
+  mode: Mode,
+}
+
+pub data Uart { baud: u32, level: u8 where it < 0xf0, "priority", stop_bits: u8 }
+pub data Task { stack_words: u8, level: u8 } where level < 0x80, "priority"
+pub type Mode = polled | dma(channel: u8, priority: Priority)
+
+// Written out by hand, so that it shares nothing with the walk.
+spec fn marked_values(controller: Controller) -> [u8] {
+  watchdog: [u8] = if controller.watchdog is some(priority) { [priority] } else { [] }
+  dma: [u8] = if controller.mode is :dma(_, priority) { [priority] } else { [] }
+  [controller.tick, controller.uart.level]
+    + controller.tasks.flat_map(task => [task.level])
+    + [controller.vectors[0], controller.vectors[1]]
+    + watchdog
+    + dma
+}
+
+pub fn just_the_marked_fields_are_found(controller: Controller) -> List<Field> {
+  claim result.map(field => field.value) == marked_values(controller)
+
+  find_fields(controller)
+}
+
+pub fn the_marked_fields_are_truncated(before: Controller, width: Width) -> Controller
+    fails BrokenRule {
+  claim if succeeds {
+    marked_values(result) == marked_values(before).map(value => truncate(value, width))
+  }
+
+  after = check(before, width).truncated
+  proof walk_sees_the_marked_fields(before)
+  proof walk_sees_the_marked_fields(after)
+  after
+}
+
+proof fn walk_sees_the_marked_fields(controller: Controller) {
+  claim Config.priority_values(controller, false) == marked_values(controller)
+}
+
+pub fn full_width_changes_nothing(controller: Controller) -> Report<Controller> fails BrokenRule {
+  claim succeeds and result.truncated == controller and result.collapses.is_empty()
+
+  check(controller, 8)
 }
