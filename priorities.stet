@@ -24,6 +24,10 @@ pub fn check<T: Config>(config: T, width: Width) -> Report<T> fails BrokenRule {
     result.collapses == find_collapses(find_fields(config), width)
   }
 
+  claim if all_fit(config.priority_values(false), width) {
+    succeeds and identical(result.truncated, config)
+  }
+
   claim if width == 8 {
     succeeds and identical(result.truncated, config) and result.collapses.is_empty()
   }

@@ -62,6 +62,21 @@ proof fn walk_sees_the_marked_fields(controller: Controller) {
   claim Config.priority_values(controller, false) == marked_values(controller)
 }
 
+// This leaves out the fields of a list's items, which the tests cover.
+pub fn unmarked_fields_are_kept(before: Controller, width: Width) -> Controller fails BrokenRule {
+  claim if succeeds {
+    result.name == before.name
+      and result.uart.baud == before.uart.baud
+      and result.uart.stop_bits == before.uart.stop_bits
+  }
+
+  claim if succeeds and before.mode is :dma(channel, _) {
+    result.mode is :dma(kept, _) and kept == channel
+  }
+
+  check(before, width).truncated
+}
+
 pub fn full_width_changes_nothing(controller: Controller) -> Report<Controller> fails BrokenRule {
   claim succeeds and result.truncated == controller and result.collapses.is_empty()
 

@@ -72,12 +72,14 @@ fn truncate_items<T: Config>(items: [T], edit out: [T], path: Str, is_marked: Bo
     values_in_items(out, is_marked) == truncate_each(values_in_items(items, is_marked), width)
   }
 
-  claim if width == 8 { succeeds and identical(out, items) }
+  claim if all_fit(values_in_items(items, is_marked), width) { succeeds and identical(out, items) }
 
   for at, item in items {
     invariant values_in_items(out[..at], is_marked)
       == truncate_each(values_in_items(items[..at], is_marked), width)
-    invariant if width == 8 { identical(out[..at], items[..at]) }
+    invariant if all_fit(values_in_items(items, is_marked), width) {
+      identical(out[..at], items[..at])
+    }
 
     out[at] = item.truncated("{path}[{at}]", is_marked, width)
   }

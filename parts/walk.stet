@@ -21,7 +21,7 @@ pub trait Config: Copy reads, builds {
     claim if succeeds {
       result.priority_values(is_marked) == truncate_each(@priority_values(is_marked), width)
     }
-    claim if width == 8 { succeeds and identical(result, self) }
+    claim if all_fit(@priority_values(is_marked), width) { succeeds and identical(result, self) }
 }
 
 // Truncation made a value that its own type doesn't allow. `path` is empty for the whole
@@ -59,6 +59,11 @@ spec fn values_of(fields: [Field]) -> [u8] { fields.map(field => field.value) }
 
 spec fn truncate_each(values: [u8], width: Width) -> [u8] {
   values.map(value => truncate(value, width))
+}
+
+// Whether truncation would change none of the values.
+spec fn all_fit(values: [u8], width: Width) -> Bool {
+  every value in values { truncate(value, width) == value }
 }
 
 // A tuple's parts have no names, so they go by their positions.
