@@ -8,7 +8,7 @@ must only panic explicitly
 
 import type_parts { Array, Optional, Refused, Rule, Unmet }
 
-part parts/truncation, parts/collapses, parts/marks, parts/walk, parts/collections
+part parts/truncation, parts/collapses, parts/marks, parts/walk, parts/collections, parts/keyed
 
 pub data Report<T> { truncated: T, collapses: List<Collapse> }
 

@@ -28,6 +28,8 @@ pub List<T: Config> is Config {
   }
 
   fn truncated(self, path: Str, is_marked: Bool, width: Width) -> Self fails BrokenRule {
+    claim if succeeds { result.size == @size }
+
     var items = copy self
     truncate_items(self, edit items, path, is_marked, width)
     items

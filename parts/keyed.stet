@@ -1,0 +1,92 @@
+// Maps and sets. Their keys may hold priorities too, and truncation can make two keys equal. That
+// would drop an entry, so it's reported as a broken rule.
+
+part of priorities
+
+pub Set<K: Config + Key + Owned> is Config {
+  can_be_marked = K.can_be_marked
+
+  spec fn priority_values(self, is_marked: Bool) -> [u8] { values_in_items(@keys(), is_marked) }
+
+  fn collect(self, path: Str, is_marked: Bool, edit found: List<Field>) {
+    collect_items(@keys(), path, is_marked, edit found)
+  }
+
+  fn truncated(self, path: Str, is_marked: Bool, width: Width) -> Self fails BrokenRule {
+    proof maps_go_by_entries()
+    set = Set.of(@keys().truncated(path, is_marked, width))
+    if set.size < @size { fail merged_keys(path) }
+    set
+  }
+}
+
+pub Map<K: Config + Key + Shown + Owned, V: Config + Owned> is Config {
+  can_be_marked = V.can_be_marked
+
+  spec fn priority_values(self, is_marked: Bool) -> [u8] {
+    values_in_items(@keys(), false) + values_in_items(@values(), is_marked)
+  }
+
+  fn collect(self, path: Str, is_marked: Bool, edit found: List<Field>) {
+    collect_items(@keys(), joined(path, "keys"), false, edit found)
+    for key, value in self { value.collect(entry_path(path, key), is_marked, edit found) }
+  }
+
+  fn truncated(self, path: Str, is_marked: Bool, width: Width) -> Self fails BrokenRule {
+    proof maps_go_by_entries()
+    keys = @keys().truncated(joined(path, "keys"), false, width)
+    values = truncate_values(self, path, is_marked, width)
+    zipped(keys, values) else fail merged_keys(path)
+  }
+}
+
+fn truncate_values<K: Key + Shown + Copy, V: Config + Owned>(
+  map: Map<K, V>,
+  path: Str,
+  is_marked: Bool,
+  width: Width,
+) -> List<V> fails BrokenRule {
+  spec before = values_in_items(map.values(), is_marked)
+
+  claim if succeeds {
+    result.size == map.size and values_in_items(result, is_marked) == truncate_each(before, width)
+  }
+
+  claim if all_fit(before, width) { succeeds and identical(result, map.values()) }
+
+  var values = List<V>()
+  for at in 0..map.size {
+    invariant values.size == at
+    invariant values_in_items(values, is_marked)
+      == truncate_each(values_in_items(map.values()[..at], is_marked), width)
+    invariant if all_fit(before, width) { identical(values, map.values()[..at]) }
+
+    values.push(map.value_at(at).truncated(entry_path(path, map.key_at(at)), is_marked, width))
+  }
+
+  values
+}
+
+// Returns none if two of the keys are equal.
+fn zipped<K: Key + Copy + Owned, V: Copy + Owned>(keys: [K], values: [V]) -> Map<K, V>? {
+  require keys.size == values.size
+  claim (result is not none) == keys.all_distinct(key => key)
+  claim if result is some(map) {
+    identical(map.keys(), keys) and identical(map.values(), values)
+  }
+
+  var map = Map<K, V>()
+  for at, key in keys {
+    invariant identical(map.keys(), keys[..at]) and identical(map.values(), values[..at])
+
+    if map.has(key) { return none }
+    map[key] = values[at]
+  }
+
+  map
+}
+
+// A list of one key prints with its brackets, and quotes a text.
+fn entry_path<K: Shown + Copy>(parent: Str, key: K) -> Text { "{parent}{[key]}" }
+
+fn merged_keys(path: Str) -> BrokenRule { BrokenRule { path, rule: "no two keys are equal" } }

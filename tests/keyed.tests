@@ -1,0 +1,54 @@
+import priorities { BrokenRule, Priority, check }
+import ./helpers { listed }
+
+data Task { stack_words: u8, priority: Priority }
+data Kernel { tasks: Map<Text, Task>, vectors: Map<u8, Priority> }
+
+fn kernel(motor: u8, log: u8, vector: u8) -> Kernel {
+  Kernel {
+    tasks: Map<Text, Task>.of_pairs([
+      ("motor", Task { stack_words: 99, priority: motor }),
+      ("a\"].b", Task { stack_words: 77, priority: log }),
+    ]),
+    vectors: Map<u8, Priority>.of_pairs([(0x25, vector)]),
+  }
+}
+
+test "a map's entries go by their keys" {
+  expect listed(kernel(1, 2, 3))
+    == `tasks["motor"].priority=1 tasks["a\"].b"].priority=2 vectors[37]=3`
+}
+
+test "a map keeps its keys and their order" {
+  truncated = check(kernel(0x11, 0x22, 0x33), 4).truncated
+  expect truncated == kernel(0x10, 0x20, 0x30)
+  expect truncated.tasks.keys() == ["motor", "a\"].b"]
+}
+
+data Levels { names: Map<Priority, Text>, reserved: Set<Priority> }
+
+fn levels(named: [Priority; 2], reserved: [Priority; 2]) -> Levels {
+  Levels {
+    names: Map<Priority, Text>.of_pairs([(named[0], "a"), (named[1], "b")]),
+    reserved: Set.of(reserved),
+  }
+}
+
+test "keys that are priorities are found and truncated too" {
+  expect listed(levels([1, 2], [3, 4]))
+    == "names.keys[0]=1 names.keys[1]=2 reserved[0]=3 reserved[1]=4"
+  expect check(levels([0x11, 0x22], [0x33, 0x44]), 4).truncated
+    == levels([0x10, 0x20], [0x30, 0x40])
+}
+
+test "an entry is never lost to keys that collapse" {
+  expect check(levels([0x11, 0x12], [0x30, 0x40]), 4) fails BrokenRule {
+    path: "names",
+    rule: "no two keys are equal",
+  }
+
+  expect check(levels([0x10, 0x20], [0x31, 0x32]), 4) fails BrokenRule {
+    path: "reserved",
+    rule: "no two keys are equal",
+  }
+}
