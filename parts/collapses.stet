@@ -11,6 +11,16 @@ pub data DistinctPriority { value: u8, paths: List<Text> }
 // Two or more distinct priorities, from the lowest up, that all truncate to `level`.
 pub data Collapse { level: u8, priorities: List<DistinctPriority> }
 
+DistinctPriority is Shown {
+  fn text(self) -> Text { "0x{@value.hex(2)} ({@paths.join(", ")})" }
+}
+
+Collapse is Shown {
+  fn text(self) -> Text {
+    "{@priorities.map(priority => "{priority}").join(" and ")} collapse into 0x{@level.hex(2)}"
+  }
+}
+
 // Returns the groups of distinct priorities that land on one level, from the lowest level up.
 // Fields that were equal to begin with have no order to lose, so they aren't a group by themselves.
 pub fn find_collapses(fields: [Field], width: Width) -> List<Collapse> {

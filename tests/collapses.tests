@@ -76,3 +76,8 @@ test "the grouped pairs are those that a plain model gives" (values: List<u8>, w
     }
   }
 }
+
+test "a collapse prints as one line" {
+  collapses = find_collapses([field("rx", 0x40), field("spi", 0x4a), field("tx", 0x40)], 4)
+  expect "{collapses[0]}" == "0x40 (rx, tx) and 0x4a (spi) collapse into 0x40"
+}
