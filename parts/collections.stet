@@ -28,8 +28,6 @@ pub List<T: Config> is Config {
   }
 
   fn truncated(self, path: Str, is_marked: Bool, width: Width) -> Self fails BrokenRule {
-    claim if succeeds { result.size == @size }
-
     var items = copy self
     truncate_items(self, edit items, path, is_marked, width)
     items
@@ -66,6 +64,7 @@ fn collect_items<T: Config>(items: [T], path: Str, is_marked: Bool, edit found: 
   }
 }
 
+// Writes the truncated items to `out`.
 fn truncate_items<T: Config>(items: [T], edit out: [T], path: Str, is_marked: Bool, width: Width)
     fails BrokenRule {
   from items
@@ -84,5 +83,15 @@ fn truncate_items<T: Config>(items: [T], edit out: [T], path: Str, is_marked: Bo
     }
 
     out[at] = item.truncated("{path}[{at}]", is_marked, width)
+    proof one_more_item(out, at, is_marked)
+    proof one_more_item(items, at, is_marked)
   }
+}
+
+// The loops above and in keyed.stet are proved without this, but only after a long search.
+proof fn one_more_item<T: Config>(items: [T], at: Int, is_marked: Bool) {
+  require 0 <= at < items.size
+
+  claim values_in_items(items[..at + 1], is_marked)
+    == values_in_items(items[..at], is_marked) + items[at].priority_values(is_marked)
 }

@@ -34,37 +34,43 @@ pub Map<K: Config + Key + Shown + Owned, V: Config + Owned> is Config {
 
   fn truncated(self, path: Str, is_marked: Bool, width: Width) -> Self fails BrokenRule {
     proof maps_go_by_entries()
-    keys = @keys().truncated(joined(path, "keys"), false, width)
-    values = truncate_values(self, path, is_marked, width)
+
+    // Editing these in place keeps their sizes, which a caller's release has to see for any K and
+    // V.
+    var keys = @keys(), values = @values()
+    truncate_items(@keys(), edit keys, joined(path, "keys"), false, width)
+    truncate_values(self, edit values, path, is_marked, width)
     zipped(keys, values) else fail merged_keys(path)
   }
 }
 
+// Writes the map's truncated values to `out`.
 fn truncate_values<K: Key + Shown + Copy, V: Config + Owned>(
   map: Map<K, V>,
+  edit out: [V],
   path: Str,
   is_marked: Bool,
   width: Width,
-) -> List<V> fails BrokenRule {
+) fails BrokenRule {
+  require out.size == map.size
+
   spec before = values_in_items(map.values(), is_marked)
 
   claim if succeeds {
-    result.size == map.size and values_in_items(result, is_marked) == truncate_each(before, width)
+    values_in_items(out, is_marked) == truncate_each(before, width)
   }
 
-  claim if all_fit(before, width) { succeeds and identical(result, map.values()) }
+  claim if all_fit(before, width) { succeeds and identical(out, map.values()) }
 
-  var values = List<V>()
   for at in 0..map.size {
-    invariant values.size == at
-    invariant values_in_items(values, is_marked)
+    invariant values_in_items(out[..at], is_marked)
       == truncate_each(values_in_items(map.values()[..at], is_marked), width)
-    invariant if all_fit(before, width) { identical(values, map.values()[..at]) }
+    invariant if all_fit(before, width) { identical(out[..at], map.values()[..at]) }
 
-    values.push(map.value_at(at).truncated(entry_path(path, map.key_at(at)), is_marked, width))
+    out[at] = map.value_at(at).truncated(entry_path(path, map.key_at(at)), is_marked, width)
+    proof one_more_item(out, at, is_marked)
+    proof one_more_item(map.values(), at, is_marked)
   }
-
-  values
 }
 
 // Returns none if two of the keys are equal.

@@ -1,0 +1,26 @@
+#!/bin/sh
+# Adds the package to a new program, and runs a million priorities through it. Adding a package
+# checks its guards for any types, which the package's own build doesn't.
+set -e
+package=$PWD
+app=$(mktemp -d)
+trap 'rm -rf "$app"' EXIT
+cd "$app"
+cp "$package/package.stet" .
+mkdir src
+cat > src/main.stet <<'END'
+import acme/priorities { Priority }
+
+data Task { stack_words: u8, priority: Priority }
+data Controller { tasks: List<Task>, vectors: Map<Text, Priority>, reserved: Set<Priority> }
+
+fn main() {
+  tasks = List.filled_by(1_000_000, i => Task { stack_words: 1, priority: u8(i % 256) })
+  report = priorities.check(Controller { tasks, vectors: Map(), reserved: Set() }, 4)
+  flagged = report.collapses.sum(group => group.priorities.sum(priority => priority.paths.size))
+  Console.print("{report.collapses.size} {flagged} {report.truncated.tasks[255].priority}")
+}
+END
+stet add "$package" acme/priorities
+stet build
+test "$(tmp/main)" = "16 1000000 240"
