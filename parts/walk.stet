@@ -55,6 +55,8 @@ Text is Opaque
 Duration is Opaque
 Moment is Opaque
 
+every Decimal is Opaque {}
+
 spec fn values_of(fields: [Field]) -> [u8] { fields.map(field => field.value) }
 
 spec fn truncate_each(values: [u8], width: Width) -> [u8] {

@@ -56,15 +56,33 @@ test "a tuple's parts go by position, and a Box or a Frozen adds nothing to a pa
   expect listed(wrapped) == "pair.1=2 boxed=3 shared.priority=4"
 }
 
+pub type Vault { priority: Priority }
+Vault is priorities.Config
+
+test "a record's private fields are found if it lends them" {
+  expect listed(Vault { priority: 1 }) == "priority=1"
+}
+
 type Spare { priority: Priority }
 Spare is Opaque
 
-data Misc { label: Str, gain: F64, is_on: Bool, period: Duration, count: Size, spare: Spare }
+type Volts = Decimal(2)
+
+data Misc {
+  label: Str,
+  gain: F64,
+  supply: Volts,
+  is_on: Bool,
+  period: Duration,
+  count: Size,
+  spare: Spare,
+}
 
 test "other values are passed over, and so is a type that says it's opaque" {
   misc = Misc {
     label: "a",
     gain: 0.5,
+    supply: 3.30,
     is_on: true,
     period: 1s,
     count: 3,
