@@ -21,6 +21,12 @@ fn find_mark<W: wrapper of Config>() -> Bool fails Refused {
   is_marked
 }
 
+fn wraps_markable<W: wrapper of Config>() -> Bool {
+  var can_be_marked = false
+  for _<F> in W { can_be_marked = F.can_be_marked }
+  can_be_marked
+}
+
 // For each of a record's fields, whether the record's own `where` marks it.
 const marked_fields<R: record of Config>: [Bool] = find_marked_fields<R>()
 

@@ -203,9 +203,3 @@ every variant of Config is Config {
     }
   }
 }
-
-fn wraps_markable<W: wrapper of Config>() -> Bool {
-  var can_be_marked = false
-  for _<F> in W { can_be_marked = F.can_be_marked }
-  can_be_marked
-}
