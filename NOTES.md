@@ -12,3 +12,13 @@
 4. At the full width of eight bits, the record is unchanged and nothing is flagged.
 5. No marked field is missed, however deep it is, and each is reported by its own path.
 6. Nothing but a priority is ever changed.
+
+## Other rules
+- A mark's message is compared without regard to case, and has to be just that word. "priority grouping is from 0 to 7" isn't a mark.
+- A message belongs to the one condition before it, so a record's `where a < 9, b < 9, "priority"` marks only b.
+- A mark on a Map is on its values, and not its keys.
+- Fields are listed in the order of their declarations, with a Map's keys before its values. Collapses, and the priorities in each, go from the lowest value up.
+- A path is written as in `uart.priority`, `tasks[0]`, `pair.1` or `tasks["motor"]`. A priority in a Map's key is at `names.keys[0]`, and one in a Set at `reserved[0]`, by position.
+- A variant adds its case's name to a path, and then the value's name or position, unless it's the case's only value and has no name. An optional, a Box and a Frozen add nothing.
+- If several rules are broken, the failure names the first that's met, and a field's comes before its record's.
+- A line for `Config` that skips a field stops the build, since the truncated record would lose that field's value.

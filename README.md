@@ -1,3 +1,83 @@
 # priorities
 
-A Stet package that truncates the priorities in a controller's configuration to the bits that a chip implements, and flags those that collapse into one. SPEC.md describes it.
+A chip implements only the top few bits of each eight-bit priority, so values that differ on paper can land on one level. This Stet package walks a configuration record of your own type, truncates every priority to the chip's width, and lists the ones that collapsed together, so that you can spread them out before flashing.
+
+Add it to your program, where DIR is this folder:
+
+    stet add DIR acme/priorities
+
+```stet
+import acme/priorities { Priority }
+
+data Uart { baud: u32, priority: Priority }
+data Task { name: Str, priority: Priority }
+data Controller { overcurrent: Priority, uart: Uart, tasks: List<Task> }
+
+fn main() {
+  controller = Controller {
+    overcurrent: 0x00,
+    uart: Uart { baud: 115_200, priority: 0x48 },
+    tasks: [Task { name: "motor", priority: 0x10 }, Task { name: "log", priority: 0xe0 }],
+  }
+
+  report = priorities.check(controller, 3)
+  for collapse in report.collapses { Console.print("{collapse}") }
+  Console.print("The UART's priority becomes 0x{report.truncated.uart.priority.hex(2)}.")
+}
+```
+
+That's demo/main.stet, and it prints:
+
+    0x00 (overcurrent) and 0x10 (tasks[0].priority) collapse into 0x00
+    The UART's priority becomes 0x40.
+
+| Call | What it returns |
+|-|-|
+| `check(config, width)` | The `truncated` record and its `collapses`. The width is from 0 to 8 bits. |
+| `find_fields(config)` | The `path` and `value` of every priority field. |
+| `find_collapses(fields, width)` | The collapses among those fields. |
+| `truncate(priority, width)` | One truncated value. |
+
+A collapse has a `level` and two or more distinct `priorities`, each with its original `value` and the `paths` of the fields that hold it.
+
+`check` fails with `BrokenRule` if truncation breaks one of your types' own rules, such as `where receive < send`, or makes two keys of a Map or a Set equal. `find_collapses(find_fields(config), width)` still gives the collapses then.
+
+## Marking a priority
+A field is a priority if it's a `u8` with a rule whose message is "priority". `Priority` is such a type, and is the safest mark, since a misspelled message marks nothing.
+
+```stet
+data Timer {
+  overflow: Priority,
+  compare: Priority where it >= 0x20,            // with a rule of your own
+  capture: u8 where it < 0xf0, "priority",       // marked by the field's rule
+  channels: List<u8> where it.size <= 4, "priority",  // every item is one
+  update: u8,
+} where update < 0xf0, "priority"                // marked by the record's rule, a range for one field
+```
+
+The walk goes through records, tuples, variants, optionals, lists, arrays, maps, sets, Box and Frozen. It passes over other numbers, text and times. Anything that it can't look into stops your build, and so does a mark on what isn't a `u8`:
+
+- For a record with private fields, write `pub Uart is priorities.Config { may read, build }` beside it.
+- For a type that holds no priorities, write `pub Key is priorities.Opaque`. It's then copied without a look inside. If the type is someone else's, declare a `distinct` type for it first.
+- Use a List in place of a slice or a Deque, and Text in place of Str inside a Map or a Set.
+
+## What's proved
+For every value and width:
+- A truncated priority keeps the top bits of the original, and the rest are clear.
+- A priority that was lower than another is no higher after truncation, and truncating again changes nothing.
+- In any list of fields, two are grouped exactly when their values differ and their truncated values are equal. A group lists only those fields' paths, and there's no group at eight bits.
+
+The walk is proved for every value of one sample type, `Controller` in proved.stet, which has nested records, a variant, a list, an array and an optional:
+- The values that are found are just those of the marked fields.
+- If `check` succeeds, each of those is truncated in the record that it returns, and the unmarked fields outside the list are as they were.
+- At eight bits, `check` succeeds, the record is unchanged and nothing is flagged.
+
+Your own types go through the same code, but aren't covered by that proof.
+
+## What's only tested
+- The walk of other types, and that the unmarked fields of a list's items are kept. Generated controllers are compared with a hand-written model.
+- The text of each path, and of what's printed.
+- That below eight bits `check` fails only for a broken rule, and names it.
+- Which marks are refused.
+
+Your types' own rules are checked at run time, as the truncated record is built. A record with a million priorities takes about 0.4 seconds and 200 MB.
