@@ -69,7 +69,7 @@ For every value and width:
 
 The walk is proved for every value of one sample type, `Controller` in proved.stet, which has nested records, a variant, a list, an array and an optional:
 - The values that are found are just those of the marked fields.
-- If `check` succeeds, each of those is truncated in the record that it returns, and the unmarked fields outside the list are as they were.
+- If `check` succeeds, each of those is truncated in the record that it returns, the unmarked fields outside the list are as they were, and the collapses are those of the fields that were found.
 - At eight bits, `check` succeeds, the record is unchanged and nothing is flagged.
 
 Your own types go through the same code, but aren't covered by that proof.

@@ -53,7 +53,11 @@ pub fn the_marked_fields_are_truncated(before: Controller, width: Width) -> Cont
   }
 
   after = check(before, width).truncated
+
+  // `check` speaks of what the walk sees, so both records are tied to the hand-written list.
   proof walk_sees_the_marked_fields(before)
+
+  // The same, for the result.
   proof walk_sees_the_marked_fields(after)
   after
 }

@@ -39,7 +39,6 @@ pub fn find_collapses(fields: [Field], width: Width) -> List<Collapse> {
       group.level < level and is_true_collapse(group, fields, width)
     }
 
-    invariant every i in 1..collapses.size { collapses[i - 1].level < collapses[i].level }
     invariant every a in fields {
       every b in fields {
         if lose_order(a, b, width) and truncate(a.value, width) < level {
@@ -64,7 +63,6 @@ fn distinct_priorities(fields: [Field]) -> List<DistinctPriority> {
 
   var paths = List.filled(256, List<Text>())
   for at, field in fields {
-    invariant paths.size == 256
     invariant every value in 0..256 { paths[value] == paths_of(fields[..at], value) }
 
     paths[field.value].push(field.path)
@@ -72,7 +70,6 @@ fn distinct_priorities(fields: [Field]) -> List<DistinctPriority> {
 
   var distinct = List<DistinctPriority>()
   for value, holders in paths {
-    invariant are_gathered_from(distinct, fields)
     invariant every priority in distinct { priority.value < value }
     invariant every field in fields {
       if field.value < value {

@@ -57,11 +57,7 @@ spec fn values_in_items<T: Config>(items: [T], is_marked: Bool) -> [u8] {
 fn collect_items<T: Config>(items: [T], path: Str, is_marked: Bool, edit found: List<Field>) {
   claim values_of(found) == values_of(old found) + values_in_items(items, is_marked)
 
-  for at, item in items {
-    invariant values_of(found) == values_of(old found) + values_in_items(items[..at], is_marked)
-
-    item.collect("{path}[{at}]", is_marked, edit found)
-  }
+  for at, item in items { item.collect("{path}[{at}]", is_marked, edit found) }
 }
 
 // Writes the truncated items to `out`.

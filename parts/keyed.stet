@@ -63,6 +63,7 @@ fn truncate_values<K: Key + Shown + Copy, V: Config + Owned>(
   claim if all_fit(before, width) { succeeds and identical(out, map.values()) }
 
   for at in 0..map.size {
+    // The values that are done hold the truncated priorities, as in `truncate_items`.
     invariant values_in_items(out[..at], is_marked)
       == truncate_each(values_in_items(map.values()[..at], is_marked), width)
     invariant if all_fit(before, width) { identical(out[..at], map.values()[..at]) }
