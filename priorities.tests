@@ -18,6 +18,22 @@ test "a marked type has to hold bytes" {
   expect find_mark<SmallPriorities>()
 }
 
+type WideSet = Set<u16> where it.size < 9, "priority"
+type WideArray = [u16; 2] where it[0] < 9, "priority"
+type WideOptionals = List<u16?> where it.size < 9, "priority"
+type WideBoxes = List<Box<u16>> where it.size < 9, "priority"
+type WideValues = Map<u8, u16> where it.size < 9, "priority"
+type WideKeys = Map<u16, u8> where it.size < 9, "priority"
+
+test "a marked collection is judged by its items, and a map by its values" {
+  expect find_mark<WideSet>() fails Refused { .. }
+  expect find_mark<WideArray>() fails Refused { .. }
+  expect find_mark<WideOptionals>() fails Refused { .. }
+  expect find_mark<WideBoxes>() fails Refused { .. }
+  expect find_mark<WideValues>() fails Refused { .. }
+  expect find_mark<WideKeys>()
+}
+
 data WideField { level: u16 } where level < 256, "priority"
 
 test "so does a field that its record marks" {
