@@ -14,7 +14,8 @@ pub proof fn a_level_is_stable(priority: u8, width: Width) {
   claim truncate(truncate(priority, width), width) == truncate(priority, width)
 }
 
-// A generic walk is only proved for the types that it's given, so this has one of each shape.
+// A generic walk is only proved for the types that it's given, so this has one of each shape, and
+// each kind of mark. Beside the priorities are bytes that a careless walk could take for one.
 pub data Controller {
   name: Text,
   tick: Priority,
@@ -23,21 +24,75 @@ pub data Controller {
   vectors: [Priority; 2],
   watchdog: Priority?,
   mode: Mode,
+  wrapped: Wrapped,
+  lists: Lists,
+  keyed: Keyed,
 }
 
 pub data Uart { baud: u32, level: u8 where it < 0xf0, "priority", stop_bits: u8 }
-pub data Task { stack_words: u8, level: u8 } where level < 0x80, "priority"
+
+pub data Task { stack_words: u8, level: u8, boost: u8 }
+  where level < 0x80, "priority", stack_words < 0xf0, boost < 0x80, "priority"
+
 pub type Mode = polled | dma(channel: u8, priority: Priority)
+pub type BusPriority = distinct u8 where it < 0xf0, "priority"
+
+pub data Wrapped {
+  pair: (u8, Priority),
+  boxed: Box<Priority>,
+  shared: Frozen<Priority>,
+  bus: BusPriority,
+}
+
+// An optional, a Box and a Frozen can't have a `where`, so a mark only reaches them from outside.
+pub data Lists {
+  channels: List<u8> where it.size <= 16, "priority",
+  slots: List<Box<u8>?> where it.size <= 16, "priority",
+  edges: [u8; 2] where it[0] < 0xf0, "priority",
+  serial: List<u8>,
+}
+
+pub data Keyed {
+  reserved: Set<u8> where it.size <= 16, "priority",
+  lines: Map<u8, u8> where it.size <= 16, "priority",
+  owners: Map<Priority, u8>,
+  workers: Map<Text, Task>,
+  pins: Set<u8>,
+}
 
 // Written out by hand, so that it shares nothing with the walk.
 spec fn marked_values(controller: Controller) -> [u8] {
   watchdog: [u8] = if controller.watchdog is some(priority) { [priority] } else { [] }
   dma: [u8] = if controller.mode is :dma(_, priority) { [priority] } else { [] }
   [controller.tick, controller.uart.level]
-    + controller.tasks.flat_map(task => [task.level])
+    + marked_in_tasks(controller.tasks)
     + [controller.vectors[0], controller.vectors[1]]
     + watchdog
     + dma
+    + marked_in_wrapped(controller.wrapped)
+    + marked_in_lists(controller.lists)
+    + marked_in_keyed(controller.keyed)
+}
+
+spec fn marked_in_tasks(tasks: [Task]) -> [u8] { tasks.flat_map(task => [task.level, task.boost]) }
+
+spec fn marked_in_wrapped(wrapped: Wrapped) -> [u8] {
+  [wrapped.pair.1, wrapped.boxed.value, wrapped.shared.value, u8(wrapped.bus)]
+}
+
+spec fn marked_in_lists(lists: Lists) -> [u8] {
+  lists.channels + lists.slots.flat_map(marked_in_slot) + [lists.edges[0], lists.edges[1]]
+}
+
+spec fn marked_in_slot(slot: Box<u8>?) -> [u8] {
+  if slot is some(boxed) { [boxed.value] } else { [] }
+}
+
+spec fn marked_in_keyed(keyed: Keyed) -> [u8] {
+  keyed.reserved.keys()
+    + keyed.lines.values()
+    + keyed.owners.keys()
+    + marked_in_tasks(keyed.workers.values())
 }
 
 pub fn just_the_marked_fields_are_found(controller: Controller) -> List<Field> {
