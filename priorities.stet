@@ -24,6 +24,8 @@ pub fn check<T: Config>(config: T, width: Width) -> Report<T> fails BrokenRule {
     result.collapses == find_collapses(find_fields(config), width)
   }
 
+  claim if succeeds { config.truncates_to(result.truncated, false, width) }
+
   claim if all_fit(config.priority_values(false), width) {
     succeeds and identical(result.truncated, config)
   }

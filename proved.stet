@@ -20,8 +20,6 @@ pub data Controller {
   name: Text,
   tick: Priority,
   uart: Uart,
-  tasks: List<Task>,
-  vectors: [Priority; 2],
   watchdog: Priority?,
   mode: Mode,
   wrapped: Wrapped,
@@ -46,6 +44,8 @@ pub data Wrapped {
 
 // An optional, a Box and a Frozen can't have a `where`, so a mark only reaches them from outside.
 pub data Lists {
+  tasks: List<Task>,
+  vectors: [Priority; 2],
   channels: List<u8> where it.size <= 16, "priority",
   slots: List<Box<u8>?> where it.size <= 16, "priority",
   edges: [u8; 2] where it[0] < 0xf0, "priority",
@@ -65,8 +65,6 @@ spec fn marked_values(controller: Controller) -> [u8] {
   watchdog: [u8] = if controller.watchdog is some(priority) { [priority] } else { [] }
   dma: [u8] = if controller.mode is :dma(_, priority) { [priority] } else { [] }
   [controller.tick, controller.uart.level]
-    + marked_in_tasks(controller.tasks)
-    + [controller.vectors[0], controller.vectors[1]]
     + watchdog
     + dma
     + marked_in_wrapped(controller.wrapped)
@@ -81,7 +79,11 @@ spec fn marked_in_wrapped(wrapped: Wrapped) -> [u8] {
 }
 
 spec fn marked_in_lists(lists: Lists) -> [u8] {
-  lists.channels + lists.slots.flat_map(marked_in_slot) + [lists.edges[0], lists.edges[1]]
+  marked_in_tasks(lists.tasks)
+    + [lists.vectors[0], lists.vectors[1]]
+    + lists.channels
+    + lists.slots.flat_map(marked_in_slot)
+    + [lists.edges[0], lists.edges[1]]
 }
 
 spec fn marked_in_slot(slot: Box<u8>?) -> [u8] {
@@ -121,19 +123,82 @@ proof fn walk_sees_the_marked_fields(controller: Controller) {
   claim Config.priority_values(controller, false) == marked_values(controller)
 }
 
-// This leaves out the fields of a list's items, which the tests cover.
-pub fn unmarked_fields_are_kept(before: Controller, width: Width) -> Controller fails BrokenRule {
-  claim if succeeds {
-    result.name == before.name
-      and result.uart.baud == before.uart.baud
-      and result.uart.stop_bits == before.uart.stop_bits
-  }
+pub fn nothing_else_is_changed(before: Controller, width: Width) -> Controller fails BrokenRule {
+  claim if succeeds { is_truncated(before, result, width) }
 
-  claim if succeeds and before.mode is :dma(channel, _) {
-    result.mode is :dma(kept, _) and kept == channel
-  }
+  after = check(before, width).truncated
+  proof walk_means_the_same(before, after, width)
+  after
+}
 
-  check(before, width).truncated
+proof fn walk_means_the_same(before: Controller, after: Controller, width: Width) {
+  claim Config.truncates_to(before, after, false, width) == is_truncated(before, after, width)
+}
+
+// Says what every part of `after` is. It's written out by hand too.
+spec fn is_truncated(before: Controller, after: Controller, width: Width) -> Bool {
+  after.name == before.name
+    and after.tick == truncate(before.tick, width)
+    and is_uart_truncated(before.uart, after.uart, width)
+    and after.watchdog == before.watchdog.map(level => truncate(level, width))
+    and is_mode_truncated(before.mode, after.mode, width)
+    and is_wrapped_truncated(before.wrapped, after.wrapped, width)
+    and are_lists_truncated(before.lists, after.lists, width)
+    and is_keyed_truncated(before.keyed, after.keyed, width)
+}
+
+spec fn are_truncated(before: [u8], after: [u8], width: Width) -> Bool {
+  after.size == before.size and every i, level in before { after[i] == truncate(level, width) }
+}
+
+spec fn is_uart_truncated(before: Uart, after: Uart, width: Width) -> Bool {
+  after.baud == before.baud
+    and after.level == truncate(before.level, width)
+    and after.stop_bits == before.stop_bits
+}
+
+spec fn are_tasks_truncated(before: [Task], after: [Task], width: Width) -> Bool {
+  after.size == before.size and every i, task in before {
+    after[i].stack_words == task.stack_words
+      and after[i].level == truncate(task.level, width)
+      and after[i].boost == truncate(task.boost, width)
+  }
+}
+
+spec fn is_mode_truncated(before: Mode, after: Mode, width: Width) -> Bool {
+  match before {
+    :polled => after is :polled
+    :dma(channel, priority) =>
+      after is :dma(kept, level) and kept == channel and level == truncate(priority, width)
+  }
+}
+
+spec fn is_wrapped_truncated(before: Wrapped, after: Wrapped, width: Width) -> Bool {
+  after.pair.0 == before.pair.0
+    and are_truncated(marked_in_wrapped(before), marked_in_wrapped(after), width)
+}
+
+spec fn are_lists_truncated(before: Lists, after: Lists, width: Width) -> Bool {
+  are_tasks_truncated(before.tasks, after.tasks, width)
+    and are_truncated(before.vectors, after.vectors, width)
+    and are_truncated(before.channels, after.channels, width)
+    and are_truncated(before.edges, after.edges, width)
+    and after.serial == before.serial
+    and after.slots.size == before.slots.size
+    and every i, slot in before.slots {
+      are_truncated(marked_in_slot(slot), marked_in_slot(after.slots[i]), width)
+    }
+}
+
+spec fn is_keyed_truncated(before: Keyed, after: Keyed, width: Width) -> Bool {
+  are_truncated(before.reserved.keys(), after.reserved.keys(), width)
+    and after.lines.keys() == before.lines.keys()
+    and are_truncated(before.lines.values(), after.lines.values(), width)
+    and are_truncated(before.owners.keys(), after.owners.keys(), width)
+    and after.owners.values() == before.owners.values()
+    and after.workers.keys() == before.workers.keys()
+    and are_tasks_truncated(before.workers.values(), after.workers.values(), width)
+    and after.pins.keys() == before.pins.keys()
 }
 
 pub fn full_width_changes_nothing(controller: Controller) -> Report<Controller> fails BrokenRule {

@@ -9,6 +9,11 @@ pub Optional<T: Config> is Config {
     if self is some(value) { value.priority_values(is_marked) } else { [] }
   }
 
+  spec fn truncates_to(self, after: Self, is_marked: Bool, width: Width) -> Bool {
+    value = self else return after is none
+    after is some(kept) and value.truncates_to(kept, is_marked, width)
+  }
+
   fn collect(self, path: Str, is_marked: Bool, edit found: List<Field>) {
     if self is some(value) { value.collect(path, is_marked, edit found) }
   }
@@ -22,6 +27,10 @@ pub List<T: Config> is Config {
   can_be_marked = T.can_be_marked
 
   spec fn priority_values(self, is_marked: Bool) -> [u8] { values_in_items(self, is_marked) }
+
+  spec fn truncates_to(self, after: Self, is_marked: Bool, width: Width) -> Bool {
+    items_truncate_to(self, after, is_marked, width)
+  }
 
   fn collect(self, path: Str, is_marked: Bool, edit found: List<Field>) {
     collect_items(self, path, is_marked, edit found)
@@ -39,6 +48,10 @@ pub Array<T: Config, n> is Config {
 
   spec fn priority_values(self, is_marked: Bool) -> [u8] { values_in_items(self, is_marked) }
 
+  spec fn truncates_to(self, after: Self, is_marked: Bool, width: Width) -> Bool {
+    items_truncate_to(self, after, is_marked, width)
+  }
+
   fn collect(self, path: Str, is_marked: Bool, edit found: List<Field>) {
     collect_items(self, path, is_marked, edit found)
   }
@@ -52,6 +65,16 @@ pub Array<T: Config, n> is Config {
 
 spec fn values_in_items<T: Config>(items: [T], is_marked: Bool) -> [u8] {
   items.flat_map(item => item.priority_values(is_marked))
+}
+
+spec fn items_truncate_to<T: Config>(
+  items: [T],
+  after: [T],
+  is_marked: Bool,
+  width: Width,
+) -> Bool {
+  after.size == items.size
+    and every i, item in items { item.truncates_to(after[i], is_marked, width) }
 }
 
 fn collect_items<T: Config>(items: [T], path: Str, is_marked: Bool, edit found: List<Field>) {
@@ -70,8 +93,10 @@ fn truncate_items<T: Config>(items: [T], edit out: [T], path: Str, is_marked: Bo
   }
 
   claim if all_fit(values_in_items(items, is_marked), width) { succeeds and identical(out, items) }
+  claim if succeeds { items_truncate_to(items, out, is_marked, width) }
 
   for at, item in items {
+    invariant every i in 0..at { items[i].truncates_to(out[i], is_marked, width) }
     invariant values_in_items(out[..at], is_marked)
       == truncate_each(values_in_items(items[..at], is_marked), width)
     invariant if all_fit(values_in_items(items, is_marked), width) {

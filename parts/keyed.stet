@@ -8,6 +8,10 @@ pub Set<K: Config + Key + Owned> is Config {
 
   spec fn priority_values(self, is_marked: Bool) -> [u8] { values_in_items(@keys(), is_marked) }
 
+  spec fn truncates_to(self, after: Self, is_marked: Bool, width: Width) -> Bool {
+    items_truncate_to(@keys(), after.keys(), is_marked, width)
+  }
+
   fn collect(self, path: Str, is_marked: Bool, edit found: List<Field>) {
     collect_items(@keys(), path, is_marked, edit found)
   }
@@ -25,6 +29,11 @@ pub Map<K: Config + Key + Shown + Owned, V: Config + Owned> is Config {
 
   spec fn priority_values(self, is_marked: Bool) -> [u8] {
     values_in_items(@keys(), false) + values_in_items(@values(), is_marked)
+  }
+
+  spec fn truncates_to(self, after: Self, is_marked: Bool, width: Width) -> Bool {
+    items_truncate_to(@keys(), after.keys(), false, width)
+      and items_truncate_to(@values(), after.values(), is_marked, width)
   }
 
   fn collect(self, path: Str, is_marked: Bool, edit found: List<Field>) {
@@ -61,8 +70,11 @@ fn truncate_values<K: Key + Shown + Copy, V: Config + Owned>(
   }
 
   claim if all_fit(before, width) { succeeds and identical(out, map.values()) }
+  claim if succeeds { items_truncate_to(map.values(), out, is_marked, width) }
 
   for at in 0..map.size {
+    invariant every i in 0..at { map.values()[i].truncates_to(out[i], is_marked, width) }
+
     // The values that are done hold the truncated priorities, as in `truncate_items`.
     invariant values_in_items(out[..at], is_marked)
       == truncate_each(values_in_items(map.values()[..at], is_marked), width)

@@ -13,6 +13,9 @@ pub trait Config: Copy reads, builds {
   // The values of the priorities inside, in the order of their declarations.
   spec priority_values(self, is_marked: Bool) -> [u8]
 
+  // Whether `after` is this value with its priorities truncated, and all else as it was.
+  spec truncates_to(self, after: Self, is_marked: Bool, width: Width) -> Bool
+
   internal collect(self, path: Str, is_marked: Bool, edit found: List<Field>)
     claim values_of(found) == values_of(old found) + @priority_values(is_marked)
 
@@ -22,6 +25,7 @@ pub trait Config: Copy reads, builds {
       result.priority_values(is_marked) == truncate_each(@priority_values(is_marked), width)
     }
     claim if all_fit(@priority_values(is_marked), width) { succeeds and identical(result, self) }
+    claim if succeeds { @truncates_to(result, is_marked, width) }
 }
 
 // Truncation made a value that its own type doesn't allow. `path` is empty for the whole
@@ -90,6 +94,10 @@ pub u8 is Config {
     if is_marked { [self] } else { [] }
   }
 
+  spec fn truncates_to(self, after: Self, is_marked: Bool, width: Width) -> Bool {
+    after == if is_marked { truncate(self, width) } else { self }
+  }
+
   fn collect(self, path: Str, is_marked: Bool, edit found: List<Field>) {
     if is_marked { found.push(Field { path, value: self }) }
   }
@@ -101,6 +109,10 @@ pub u8 is Config {
 
 every Opaque is Config {
   spec fn priority_values(self, _is_marked: Bool) -> [u8] { [] }
+
+  spec fn truncates_to(self, after: Self, _is_marked: Bool, _width: Width) -> Bool {
+    identical(after, self)
+  }
 
   fn collect(self, _path: Str, _is_marked: Bool, edit _found: List<Field>) {}
 
@@ -118,6 +130,16 @@ every wrapper of Config is Config {
     }
 
     values
+  }
+
+  spec fn truncates_to(self, after: Self, is_marked: Bool, width: Width) -> Bool {
+    for part in Self {
+      if not self[part].truncates_to(after[part], is_marked or has_mark<Self>, width) {
+        return false
+      }
+    }
+
+    true
   }
 
   fn collect(self, path: Str, is_marked: Bool, edit found: List<Field>) {
@@ -143,6 +165,16 @@ every record of Config is Config {
     }
 
     values
+  }
+
+  spec fn truncates_to(self, after: Self, _is_marked: Bool, width: Width) -> Bool {
+    for part in Self {
+      if not self[part].truncates_to(after[part], marked_fields<Self>[part.index], width) {
+        return false
+      }
+    }
+
+    true
   }
 
   fn collect(self, path: Str, _is_marked: Bool, edit found: List<Field>) {
@@ -175,6 +207,19 @@ every variant of Config is Config {
         var values: [u8] = []
         for part in case { values = values + held[part].priority_values(false) }
         values
+      }
+    }
+  }
+
+  spec fn truncates_to(self, after: Self, _is_marked: Bool, width: Width) -> Bool {
+    match self {
+      for case(held) => {
+        case(kept) = after else return false
+        for part in case {
+          if not held[part].truncates_to(kept[part], false, width) { return false }
+        }
+
+        true
       }
     }
   }
