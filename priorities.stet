@@ -26,6 +26,11 @@ pub fn check<T: Config>(config: T, width: Width) -> Report<T> fails BrokenRule {
 
   claim if succeeds { config.truncates_to(result.truncated, false, width) }
 
+  // If the truncated values keep the rules of T, so that there is such a record, it's returned.
+  claim every after: T {
+    if config.truncates_to(after, false, width) { succeeds and identical(result.truncated, after) }
+  }
+
   claim if all_fit(config.priority_values(false), width) {
     succeeds and identical(result.truncated, config)
   }

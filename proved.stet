@@ -29,8 +29,9 @@ pub data Controller {
 
 pub data Uart { baud: u32, level: u8 where it < 0xf0, "priority", stop_bits: u8 }
 
+// Truncation can break the first of these rules.
 pub data Task { stack_words: u8, level: u8, boost: u8 }
-  where level < 0x80, "priority", stack_words < 0xf0, boost < 0x80, "priority"
+  where 0 < level < 0x80, "priority", stack_words < 0xf0, boost < 0x80, "priority"
 
 pub type Mode = polled | dma(channel: u8, priority: Priority)
 pub type BusPriority = distinct u8 where it < 0xf0, "priority"
@@ -131,6 +132,15 @@ pub fn nothing_else_is_changed(before: Controller, width: Width) -> Controller f
   after
 }
 
+// `after` is a Controller, so it keeps every rule. The check fails only if there's no such record.
+pub fn only_a_broken_rule_fails(before: Controller, after: Controller, width: Width) -> Controller
+    fails BrokenRule {
+  claim if is_truncated(before, after, width) { succeeds and identical(result, after) }
+
+  proof walk_means_the_same(before, after, width)
+  check(before, width).truncated
+}
+
 proof fn walk_means_the_same(before: Controller, after: Controller, width: Width) {
   claim Config.truncates_to(before, after, false, width) == is_truncated(before, after, width)
 }
@@ -205,4 +215,24 @@ pub fn full_width_changes_nothing(controller: Controller) -> Report<Controller> 
   claim succeeds and result.truncated == controller and result.collapses.is_empty()
 
   check(controller, 8)
+}
+
+pub data Link { receive: Priority where it > 0, send: Priority } where receive < send
+
+// The same as `only_a_broken_rule_fails`, with the rules spelled out.
+pub fn a_link_fails_just_when_it_breaks(link: Link, width: Width) -> Link fails BrokenRule {
+  spec receive = truncate(link.receive, width)
+  spec send = truncate(link.send, width)
+
+  claim succeeds == (0 < receive < send)
+  claim if succeeds { result.receive == receive and result.send == send }
+  claim if fails broken {
+    broken.path == if receive == 0 { "receive" } else { "" }
+  }
+
+  claim if fails broken {
+    broken.rule == if receive == 0 { "it > 0" } else { "receive < send" }
+  }
+
+  check(link, width).truncated
 }

@@ -77,6 +77,17 @@ spec fn items_truncate_to<T: Config>(
     and every i, item in items { item.truncates_to(after[i], is_marked, width) }
 }
 
+spec fn truncates_only_to<T: Config>(item: T, done: T, is_marked: Bool, width: Width) -> Bool {
+  every after: T {
+    if item.truncates_to(after, is_marked, width) { identical(done, after) }
+  }
+}
+
+// Whether the item's type has no value that could be its truncation.
+spec fn breaks_a_rule<T: Config>(item: T, is_marked: Bool, width: Width) -> Bool {
+  every after: T { not item.truncates_to(after, is_marked, width) }
+}
+
 fn collect_items<T: Config>(items: [T], path: Str, is_marked: Bool, edit found: List<Field>) {
   claim values_of(found) == values_of(old found) + values_in_items(items, is_marked)
 
@@ -94,9 +105,17 @@ fn truncate_items<T: Config>(items: [T], edit out: [T], path: Str, is_marked: Bo
 
   claim if all_fit(values_in_items(items, is_marked), width) { succeeds and identical(out, items) }
   claim if succeeds { items_truncate_to(items, out, is_marked, width) }
+  claim if succeeds {
+    every i, item in items { truncates_only_to(item, out[i], is_marked, width) }
+  }
+
+  claim if fails {
+    any item in items { breaks_a_rule(item, is_marked, width) }
+  }
 
   for at, item in items {
     invariant every i in 0..at { items[i].truncates_to(out[i], is_marked, width) }
+    invariant every i in 0..at { truncates_only_to(items[i], out[i], is_marked, width) }
     invariant values_in_items(out[..at], is_marked)
       == truncate_each(values_in_items(items[..at], is_marked), width)
     invariant if all_fit(values_in_items(items, is_marked), width) {

@@ -49,6 +49,12 @@ pub Map<K: Config + Key + Shown + Owned, V: Config + Owned> is Config {
     var keys = @keys(), values = @values()
     truncate_items(@keys(), edit keys, joined(path, "keys"), false, width)
     truncate_values(self, edit values, path, is_marked, width)
+    prove every after: Self {
+      if @truncates_to(after, is_marked, width) {
+        identical(keys, after.keys()) and identical(values, after.values())
+      }
+    }
+
     zipped(keys, values) else fail merged_keys(path)
   }
 }
@@ -71,9 +77,17 @@ fn truncate_values<K: Key + Shown + Copy, V: Config + Owned>(
 
   claim if all_fit(before, width) { succeeds and identical(out, map.values()) }
   claim if succeeds { items_truncate_to(map.values(), out, is_marked, width) }
+  claim if succeeds {
+    every i, value in map.values() { truncates_only_to(value, out[i], is_marked, width) }
+  }
+
+  claim if fails {
+    any value in map.values() { breaks_a_rule(value, is_marked, width) }
+  }
 
   for at in 0..map.size {
     invariant every i in 0..at { map.values()[i].truncates_to(out[i], is_marked, width) }
+    invariant every i in 0..at { truncates_only_to(map.values()[i], out[i], is_marked, width) }
 
     // The values that are done hold the truncated priorities, as in `truncate_items`.
     invariant values_in_items(out[..at], is_marked)

@@ -26,6 +26,10 @@ pub trait Config: Copy reads, builds {
     }
     claim if all_fit(@priority_values(is_marked), width) { succeeds and identical(result, self) }
     claim if succeeds { @truncates_to(result, is_marked, width) }
+    // Every value of a type keeps that type's rules, so only a broken rule can make this fail.
+    claim every after: Self {
+      if @truncates_to(after, is_marked, width) { succeeds and identical(result, after) }
+    }
 }
 
 // Truncation made a value that its own type doesn't allow. `path` is empty for the whole
