@@ -1,6 +1,7 @@
 // Laws that take more than one call to state. The package's users can't import this file.
 import ./priorities {
-  BrokenRule, Config, Field, Priority, Report, Width, check, find_fields, truncate,
+  BrokenRule, Collapse, Config, Field, Priority, Report, Width, are_grouped, check, find_fields,
+  lose_order, truncate,
 }
 
 pub proof fn order_is_never_reversed(lower: u8, higher: u8, width: Width) {
@@ -209,6 +210,68 @@ spec fn is_keyed_truncated(before: Keyed, after: Keyed, width: Width) -> Bool {
     and after.workers.keys() == before.workers.keys()
     and are_tasks_truncated(before.workers.values(), after.workers.values(), width)
     and after.pins.keys() == before.pins.keys()
+}
+
+// The harm that the package is for: two priorities end up out of their order, and nobody is told.
+pub fn no_order_is_lost_silently(before: Controller, width: Width) -> Report<Controller>
+    fails BrokenRule {
+  claim if succeeds {
+    is_order_kept_or_flagged(
+      marked_values(before),
+      marked_values(result.truncated),
+      result.collapses,
+    )
+  }
+
+  report = check(before, width)
+  proof walk_sees_the_marked_fields(before)
+  proof walk_sees_the_marked_fields(report.truncated)
+  proof groups_cover_the_lost_order(
+    find_fields(before),
+    marked_values(before),
+    marked_values(report.truncated),
+    report.collapses,
+    width,
+  )
+  report
+}
+
+spec fn is_order_kept_or_flagged(before: [u8], after: [u8], collapses: [Collapse]) -> Bool {
+  after.size == before.size and every i, low in before {
+    every j, high in before {
+      if low < high { after[i] < after[j] or are_flagged(collapses, low, high) }
+    }
+  }
+}
+
+spec fn are_flagged(collapses: [Collapse], low: u8, high: u8) -> Bool {
+  any group in collapses {
+    group.priorities.any(priority => priority.value == low)
+      and group.priorities.any(priority => priority.value == high)
+  }
+}
+
+proof fn groups_cover_the_lost_order(
+  fields: [Field],
+  before: [u8],
+  after: [u8],
+  collapses: [Collapse],
+  width: Width,
+) {
+  require before == fields.map(field => field.value), are_truncated(before, after, width)
+  require every a in fields {
+    every b in fields { are_grouped(collapses, a, b) == lose_order(a, b, width) }
+  }
+
+  claim is_order_kept_or_flagged(before, after, collapses)
+
+  prove every i, a in fields {
+    every j, b in fields {
+      if a.value < b.value {
+        after[i] < after[j] or are_flagged(collapses, a.value, b.value)
+      }
+    }
+  }
 }
 
 pub fn full_width_changes_nothing(controller: Controller) -> Report<Controller> fails BrokenRule {
