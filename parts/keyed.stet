@@ -49,13 +49,28 @@ pub Map<K: Config + Key + Shown + Owned, V: Config + Owned> is Config {
     var keys = @keys(), values = @values()
     truncate_items(@keys(), edit keys, joined(path, "keys"), false, width)
     truncate_values(self, edit values, path, is_marked, width)
-    prove every after: Self {
-      if @truncates_to(after, is_marked, width) {
-        identical(keys, after.keys()) and identical(values, after.values())
-      }
-    }
-
+    proof no_other_map(self, keys, values, is_marked, width)
     zipped(keys, values) else fail merged_keys(path)
+  }
+}
+
+// If any map is a truncation of this one, it has these keys and values, so the keys are distinct.
+proof fn no_other_map<K: Config + Key + Shown + Owned, V: Config + Owned>(
+  map: Map<K, V>,
+  keys: [K],
+  values: [V],
+  is_marked: Bool,
+  width: Width,
+) {
+  require keys.size == map.size, values.size == map.size
+  require every i, key in map.keys() { truncates_only_to(key, keys[i], false, width) }
+  require every i, value in map.values() { truncates_only_to(value, values[i], is_marked, width) }
+  claim every after: Map<K, V> {
+    if map.truncates_to(after, is_marked, width) {
+      identical(keys, after.keys())
+        and identical(values, after.values())
+        and keys.all_distinct(key => key)
+    }
   }
 }
 
@@ -86,8 +101,11 @@ fn truncate_values<K: Key + Shown + Copy, V: Config + Owned>(
   }
 
   for at in 0..map.size {
-    invariant every i in 0..at { map.values()[i].truncates_to(out[i], is_marked, width) }
-    invariant every i in 0..at { truncates_only_to(map.values()[i], out[i], is_marked, width) }
+    // Each value that's done is a truncation of the original, and the only one.
+    invariant every i in 0..at {
+      map.values()[i].truncates_to(out[i], is_marked, width)
+        and truncates_only_to(map.values()[i], out[i], is_marked, width)
+    }
 
     // The values that are done hold the truncated priorities, as in `truncate_items`.
     invariant values_in_items(out[..at], is_marked)
