@@ -4,6 +4,7 @@
 - **What if two equal priorities collapse with a third?** SPEC.md groups two fields exactly when their values differ and their truncated values are equal. With a = 0x40, b = 0x40 and c = 0x48 at four bits, that groups a with c and b with c, but not a with b, which no flat list of fields can say. So a group lists distinct priorities, each with the paths of the fields that hold it. Two fields are "grouped together" when they're under different priorities of one group.
 - **Which rule marks a priority?** SPEC.md doesn't say. Here it's a `where` condition whose message is "priority".
 - **What if truncation breaks one of the record's own rules,** such as `where uart < spi`? No such record can exist, so the check fails and names the rule.
+- **What if two of a Map's keys print alike?** A path shows a key as it prints. If a key's type has a text of its own that leaves something out, two entries can get the same path, against rule 5. Both are still found, truncated and flagged.
 
 ## Rules that must always hold
 1. A truncated priority keeps the top bits of the original, and the rest are clear.
@@ -12,6 +13,7 @@
 4. At the full width of eight bits, the record is unchanged and nothing is flagged.
 5. No marked field is missed, however deep it is, and each is reported by its own path.
 6. Nothing but a priority is ever changed.
+7. The check fails only if the truncated values break a rule of the record's own types, or make two keys equal.
 
 ## Other rules
 - A mark's message is compared without regard to case, and has to be just that word. "priority grouping is from 0 to 7" isn't a mark.
@@ -20,5 +22,6 @@
 - Fields are listed in the order of their declarations, with a Map's keys before its values. Collapses, and the priorities in each, go from the lowest value up.
 - A path is written as in `uart.priority`, `tasks[0]`, `pair.1` or `tasks["motor"]`. A priority in a Map's key is at `names.keys[0]`, and one in a Set at `reserved[0]`, by position.
 - A variant adds its case's name to a path, and then the value's name or position, unless it's the case's only value and has no name. An optional, a Box and a Frozen add nothing.
-- If several rules are broken, the failure names the first that's met, and a field's comes before its record's.
+- If several rules are broken, the failure names the first that's met, and a field's comes before its record's. In a Map, the keys' rules come first, then the values', and then keys that became equal.
+- A failure's path shows a Map's key as it was written, even if that key is a priority.
 - A line for `Config` that skips a field stops the build, since the truncated record would lose that field's value.

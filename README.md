@@ -67,17 +67,22 @@ For every value and width:
 - A priority that was lower than another is no higher after truncation, and truncating again changes nothing.
 - In any list of fields, two are grouped exactly when their values differ and their truncated values are equal. A group lists only those fields' paths, and there's no group at eight bits.
 
-The walk is proved for every value of one sample type, `Controller` in proved.stet, which has nested records, a variant, a list, an array and an optional:
-- The values that are found are just those of the marked fields.
-- If `check` succeeds, each of those is truncated in the record that it returns, the unmarked fields outside the list are as they were, and the collapses are those of the fields that were found.
+The walk is proved for every value of one sample type, `Controller` in proved.stet, at every width. It has nested records, a tuple, a variant, an optional, lists, arrays, maps, sets, a Box, a Frozen and a distinct type. Its marks are on types, fields, collections and a record, which has two. The proofs compare the walk with a description of that type that's written by hand:
+- The values that are found are just those of the marked fields, in order.
+- If `check` succeeds, each of those is truncated in the record that it returns. Everything else is as it was, including the other fields of a list's items, a map's unmarked keys, and the order of entries.
+- If `check` succeeds, a priority that was lower than another is still lower, or else one group lists both values. The collapses are just those of the fields that were found.
+- `check` succeeds whenever there's a record that holds the truncated values. So it fails only if they break a rule, or make two keys equal.
 - At eight bits, `check` succeeds, the record is unchanged and nothing is flagged.
 
-Your own types go through the same code, but aren't covered by that proof.
+For `Link`, a sample with two priorities and a rule on their order, it's also proved that a failure gives the right path and rule.
+
+Your own types go through the same code, but aren't covered by those proofs. The proofs of the walk are about calls that return, and assume Stet's model of maps and sets, which leaves out their hash tables.
 
 ## What's only tested
-- The walk of other types, and that the unmarked fields of a list's items are kept. Generated controllers are compared with a hand-written model.
-- The text of each path, and of what's printed.
-- That below eight bits `check` fails only for a broken rule, and names it.
-- Which marks are refused.
+- The walk of other types, such as one that holds itself, has private fields or is `Opaque`. Generated controllers are compared with a hand-written model.
+- The text of each field's path, and of what's printed. Paths are compared with a hand-written model too.
+- Which path and rule a `BrokenRule` names, for any type but `Link`.
+- That a mark's case doesn't matter, and that other messages aren't marks.
+- Which types and marks are refused, and that they stop a build.
 
 Your types' own rules are checked at run time, as the truncated record is built. A record with a million priorities takes about 0.4 seconds and 200 MB.
