@@ -52,3 +52,26 @@ test "an entry is never lost to keys that collapse" {
     rule: "no two keys are equal",
   }
 }
+
+// Its text leaves out the channel.
+data Source { unit: u8, channel: u8 }
+
+Source is Shown {
+  fn text(self) -> Text { "dma{@unit}" }
+}
+
+data Routing { sources: Map<Source, Priority> }
+
+fn routing(units: [u8; 2]) -> Routing {
+  Routing {
+    sources: Map<Source, Priority>.of_pairs([
+      (Source { unit: units[0], channel: 0 }, 17),
+      (Source { unit: units[1], channel: 1 }, 18),
+    ]),
+  }
+}
+
+test "a key goes by its own text, unless that doesn't tell it from another" {
+  expect listed(routing([1, 2])) == "sources[dma1]=17 sources[dma2]=18"
+  expect listed(routing([1, 1])) == "sources.values[0]=17 sources.values[1]=18"
+}
