@@ -60,3 +60,53 @@ test "no two fields share a path, whatever text is in the keys" (
   paths = find_fields((sections, owners)).map(field => field.path)
   expect Set.of(paths).size == paths.size
 }
+
+// A key that may print as anything, even as another key does, or as the rest of a path.
+data Label { id: u8, pieces: List<Piece> } where pieces.size <= 3
+
+table Piece  | text: Str {
+  letter     | "a"
+  next_key   | "]["
+  next_field | "].0["
+  position   | "0"
+}
+
+Label is Shown {
+  fn text(self) -> Text { @pieces.map(piece => piece.text).join("") }
+}
+
+type Labeled = Map<Label, (Map<Label, Nonzero>, Nonzero)>
+
+test "no two fields share a path, however the keys print" (
+  nested: Map<Label, Map<Label, Nonzero>>,
+  labeled: Labeled,
+  owners: Map<(Priority, Label), Nonzero>,
+) {
+  paths = find_fields((nested, labeled, owners)).map(field => field.path)
+  expect Set.of(paths).size == paths.size
+}
+
+test "a failure's path is that of the field that broke, and of no other" (
+  labeled: Labeled,
+  width: Width,
+) {
+  fields = find_fields(labeled)
+  if fields.first_where(field => Int(field.value) < (256 >> width)) is some(first) {
+    expect check(labeled, width) fails BrokenRule { path: first.path, rule: "it > 0" }
+    expect fields.count(field => field.path == first.path) == 1
+  } else {
+    expect check(labeled, width) succeeds
+  }
+}
+
+// No one map has two keys that print alike here, but both paths would be `[a][a][a]`.
+test "a key's text can't pass for a deeper path" {
+  short = Label { id: 0, pieces: [:letter] }
+  long = Label { id: 0, pieces: [:letter, :next_key, :letter] }
+  nested = Map<Label, Map<Label, Nonzero>>.of_pairs([
+    (short, Map<Label, Nonzero>.of_pairs([(long, 1)])),
+    (long, Map<Label, Nonzero>.of_pairs([(short, 2)])),
+  ])
+
+  expect find_fields(nested).map(field => field.path) == ["values[0][a][a]", "values[1][a]"]
+}
