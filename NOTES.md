@@ -4,7 +4,6 @@
 - **What if two equal priorities collapse with a third?** SPEC.md groups two fields exactly when their values differ and their truncated values are equal. With a = 0x40, b = 0x40 and c = 0x48 at four bits, that groups a with c and b with c, but not a with b, which no flat list of fields can say. So a group lists distinct priorities, each with the paths of the fields that hold it. Two fields are "grouped together" when they're under different priorities of one group.
 - **Which rule marks a priority?** SPEC.md doesn't say. Here it's a `where` condition whose message is "priority".
 - **What if truncation breaks one of the record's own rules,** such as `where uart < spi`? No such record can exist, so the check fails and names the rule.
-- **What if two of a Map's keys print alike?** A path shows a key as it prints. If a key's type has a text of its own that leaves something out, two entries can get the same path, against rule 5. Both are still found, truncated and flagged.
 
 ## Rules that must always hold
 1. A truncated priority keeps the top bits of the original, and the rest are clear.
@@ -21,6 +20,7 @@
 - A mark on a Map is on its values, and not its keys.
 - Fields are listed in the order of their declarations, with a Map's keys before its values. Collapses, and the priorities in each, go from the lowest value up.
 - A path is written as in `uart.priority`, `tasks[0]`, `pair.1` or `tasks["motor"]`. A priority in a Map's key is at `names.keys[0]`, and one in a Set at `reserved[0]`, by position.
+- If two of a Map's keys print alike, or one's path would start with another's, all of its values go by position, as in `tasks.values[0]`. Only a key with a text of its own can cause that.
 - A variant adds its case's name to a path, and then the value's name or position, unless it's the case's only value and has no name. An optional, a Box and a Frozen add nothing.
 - If several rules are broken, the failure names the first that's met, and a field's comes before its record's. In a Map, the keys' rules come first, then the values', and then keys that became equal.
 - A failure's path shows a Map's key as it was written, even if that key is a priority.

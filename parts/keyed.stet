@@ -38,7 +38,9 @@ pub Map<K: Config + Key + Shown + Owned, V: Config + Owned> is Config {
 
   fn collect(self, path: Str, is_marked: Bool, edit found: List<Field>) {
     collect_items(@keys(), joined(path, "keys"), false, edit found)
-    for key, value in self { value.collect(entry_path(path, key), is_marked, edit found) }
+    for at, value_path in value_paths(path, @keys()) {
+      @value_at(at).collect(value_path, is_marked, edit found)
+    }
   }
 
   fn truncated(self, path: Str, is_marked: Bool, width: Width) -> Self fails BrokenRule {
@@ -100,6 +102,7 @@ fn truncate_values<K: Key + Shown + Copy, V: Config + Owned>(
     any value in map.values() { breaks_a_rule(value, is_marked, width) }
   }
 
+  paths = value_paths(path, map.keys())
   for at in 0..map.size {
     // Each value that's done is a truncation of the original, and the only one.
     invariant every i in 0..at {
@@ -112,7 +115,7 @@ fn truncate_values<K: Key + Shown + Copy, V: Config + Owned>(
       == truncate_each(values_in_items(map.values()[..at], is_marked), width)
     invariant if all_fit(before, width) { identical(out[..at], map.values()[..at]) }
 
-    out[at] = map.value_at(at).truncated(entry_path(path, map.key_at(at)), is_marked, width)
+    out[at] = map.value_at(at).truncated(paths[at], is_marked, width)
     proof one_more_item(out, at, is_marked)
     proof one_more_item(map.values(), at, is_marked)
   }
@@ -137,7 +140,29 @@ fn zipped<K: Key + Copy + Owned, V: Copy + Owned>(keys: [K], values: [V]) -> Map
   map
 }
 
-// A list of one key prints with its brackets, and quotes a text.
-fn entry_path<K: Shown + Copy>(parent: Str, key: K) -> Text { "{parent}{[key]}" }
+// A map's values go by their keys. But a key's type may print as it likes, so they go by their
+// positions if those paths wouldn't tell them apart.
+fn value_paths<K: Shown + Copy>(parent: Str, keys: [K]) -> List<Text> {
+  claim result.size == keys.size
+
+  // A list of one key prints with its brackets, and quotes a text.
+  by_key = keys.map(key => "{parent}{[key]}")
+  if are_told_apart(by_key) { return by_key }
+
+  values = joined(parent, "values")
+  List.filled_by(keys.size, at => "{values}[{at}]")
+}
+
+// Whether no path starts with another, so that they still differ whatever steps are added to them.
+fn are_told_apart(paths: [Text]) -> Bool {
+  // In sorted order, the paths that start with one come right after it.
+  var sorted = paths.map(path => path[..])
+  sorted.sort()
+  for at in 1..sorted.size {
+    if sorted[at].starts_with(sorted[at - 1]) { return false }
+  }
+
+  true
+}
 
 fn merged_keys(path: Str) -> BrokenRule { BrokenRule { path, rule: "no two keys are equal" } }
