@@ -48,3 +48,9 @@ expect_refusal 'data Settings { levels: [priorities.Priority] }' \
   'or a type that holds no priorities `T is priorities.Opaque`'
 expect_refusal 'data Settings { levels: Deque<priorities.Priority> }' \
   'or a type that holds no priorities `T is priorities.Opaque`'
+
+# A caller's line can't talk the walk into accepting a mark that it would then ignore.
+expect_refusal 'data Uart { level: u8 }
+Uart is priorities.Config { can_be_marked = true }
+data Settings { uart: Uart where it.level < 9, "priority" }' \
+  'This member is `internal`'
