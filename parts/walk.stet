@@ -8,7 +8,7 @@ pub trait Config: Copy reads, builds {
   else "Give a record with private fields the line `T is priorities.Config \{ may read, build }`, or a type that holds no priorities `T is priorities.Opaque`."
 
   // Whether it's a u8, or a collection of them.
-  const can_be_marked: Bool = false
+  internal const can_be_marked: Bool = false
 
   // The values of the priorities inside, in the order of their declarations.
   spec priority_values(self, is_marked: Bool) -> [u8]
