@@ -1,10 +1,49 @@
 // A number, a text or a time holds no priority, so it mustn't stop a record from being checked.
 
-import priorities { Priority, check }
+import priorities { Config, Field, Priority, check, find_fields }
+import time
 
 data Uart { name: Literal, started: MonotonicTime, priority: Priority }
 
 test "a record with a literal and a monotonic time is checked" {
   uart = Uart { name: "console", started: Clock.monotonic(), priority: 17 }
   expect check(uart, 4).truncated == Uart { ..uart, priority: 16 }
+}
+
+fn expect_passed_over<T: Config + Equal>(value: T) {
+  level: Priority = 17
+  expect find_fields((value, level)) == [Field { path: "1", value: 17 }]
+  expect check((value, level), 4).truncated.0 == value
+}
+
+type Volts = Decimal(2)
+data Board { pins: List<u8> }
+type PinId = index of Board.pins
+
+test "each of the language's numbers is passed over" (
+  unsigned: (u8, u16, u32, u64, Size),
+  signed: (i8, i16, i32, Int, i128),
+  supply: Volts,
+  pin: u8,
+) {
+  expect_passed_over((unsigned, signed, supply, PinId(pin), F32(pin), F64(pin)))
+}
+
+test "each of its kinds of text is passed over" (text: Text, char: Char, is_on: Bool) {
+  literal: Literal = "console"
+  expect_passed_over((text, text[..], char, is_on, literal))
+}
+
+data Firmware { image: Path, source: Url, priority: Priority }
+
+// A Path can't be compared, so it goes by how it prints.
+test "so are a path and an address" {
+  firmware = Firmware { image: "boards/demo.bin", source: "https://example.com/a", priority: 17 }
+  truncated = check(firmware, 4).truncated
+  expect truncated.image.display() == "boards/demo.bin" and truncated.priority == 16
+  expect Str(truncated.source) == "https://example.com/a"
+}
+
+test "each of its times is passed over" (period: Duration, built: Moment, nanos: Int) {
+  expect_passed_over((period, built, Clock.monotonic(), time.Timestamp.from_nanos(nanos)))
 }
