@@ -6,6 +6,7 @@ pub module
 must be proved
 must only panic explicitly
 
+import time
 import type_parts { Array, Optional, Refused, Rule, Unmet }
 
 part parts/truncation, parts/collapses, parts/marks, parts/walk, parts/collections, parts/keyed

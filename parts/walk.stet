@@ -60,10 +60,16 @@ F32 is Opaque
 F64 is Opaque
 Str is Opaque
 Text is Opaque
+Literal is Opaque
+Path is Opaque
+Url is Opaque
 Duration is Opaque
 Moment is Opaque
+MonotonicTime is Opaque
+time.Timestamp is Opaque
 
 every Decimal is Opaque {}
+every Index is Opaque {}
 
 spec fn values_of(fields: [Field]) -> [u8] { fields.map(field => field.value) }
 
