@@ -1,4 +1,8 @@
 // Laws that take more than one call to state. The package's users can't import this file.
+
+// The line in priorities.stet doesn't reach this file.
+must be proved
+
 import ./priorities {
   BrokenRule, Collapse, Config, Field, Priority, Report, Width, are_grouped, check, find_fields,
   lose_order, truncate,
