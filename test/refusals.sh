@@ -48,6 +48,11 @@ expect_refusal 'data Settings { levels: [priorities.Priority] }' \
   'or a type that holds no priorities `T is priorities.Opaque`'
 expect_refusal 'data Settings { levels: Deque<priorities.Priority> }' \
   'or a type that holds no priorities `T is priorities.Opaque`'
+expect_refusal 'data Settings { levels: Map<[u8; 6], priorities.Priority> }' 'It has to be Shown'
+
+# README.md's way round a key that doesn't print.
+check_with 'data Mac { bytes: [u8; 6] }
+data Settings { levels: Map<Mac, priorities.Priority> }' || { cat printed; exit 1; }
 
 # A caller's line can't talk the walk into accepting a mark that it would then ignore.
 expect_refusal 'data Uart { level: u8 }
