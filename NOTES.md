@@ -3,7 +3,10 @@
 ## Open questions
 - **What if two equal priorities collapse with a third?** SPEC.md groups two fields exactly when their values differ and their truncated values are equal. With a = 0x40, b = 0x40 and c = 0x48 at four bits, that groups a with c and b with c, but not a with b, which no flat list of fields can say. So a group lists distinct priorities, each with the paths of the fields that hold it. Two fields are "grouped together" when they're under different priorities of one group.
 - **Which rule marks a priority?** SPEC.md doesn't say. Here it's a `where` condition whose message is "priority".
-- **What if truncation breaks one of the record's own rules,** such as `where uart < spi`? No such record can exist, so the check fails and names the rule.
+- **What if truncation breaks one of the record's own rules,** such as `where uart < spi`? No such record can exist, so the check fails and names the rule. It also fails if two priorities in a Set, or two keys of a Map, collapse. The failure doesn't list the groups, though SPEC.md promises them. It could carry them, which would save the caller a call of `find_collapses`.
+- **Should a mark that can't be seen be an error?** A misspelled message marks nothing, an `Opaque` type hides any priority inside it, and the walk can't see a `table`'s columns. In each case the check succeeds without those priorities. Messages that merely contain "priority" could be refused, at the cost of refusing honest ones.
+- **Does "any record" include one with a slice, a Deque, a Heap, a stored function, or a Map whose keys don't print?** Here those stop the build. A Deque could be walked as a List is, and such a Map's values could go by position if no Map's went by key.
+- **How deep may a record be?** SPEC.md gives no size. The cost grows with the square of the depth, which only matters for a type that holds itself thousands of times over.
 
 ## Rules that must always hold
 1. A truncated priority keeps the top bits of the original, and the rest are clear.

@@ -55,11 +55,14 @@ data Timer {
 } where update < 0xf0, "priority"                // marked by the record's rule, a range for one field
 ```
 
-The walk goes through records, tuples, variants, optionals, lists, arrays, maps, sets, Box and Frozen. It passes over other numbers, text and times. Anything that it can't look into stops your build, and so does a mark on what isn't a `u8`:
+The walk goes through records, tuples, variants, optionals, lists, arrays, maps, sets, Box and Frozen. It passes over the language's other numbers, text, paths, indexes and times. Anything that it can't look into stops your build, and so does a mark on what isn't a `u8`:
 
 - For a record with private fields, write `pub Uart is priorities.Config { may read, build }` beside it.
-- For a type that holds no priorities, write `pub Key is priorities.Opaque`. It's then copied without a look inside. If the type is someone else's, declare a `distinct` type for it first.
+- For a type that holds no priorities, write `pub Key is priorities.Opaque`. It's then copied without a look inside, so any priority that it does hold is missed. If the type is someone else's, declare a `distinct` type for it first.
 - Use a List in place of a slice or a Deque, and Text in place of Str inside a Map or a Set.
+- A Map's key has to print, since paths show it. Put one that doesn't, such as `[u8; 6]` or an optional, in a `data` record.
+
+Only what the record holds is checked. A `table`'s columns belong to its type, so **a `Priority` column isn't found**, and nothing warns of that. To check one, pass its values, as in `check(Irq.all.map(irq => irq.priority), 4)`.
 
 ## What's proved
 For every value and width:
@@ -80,9 +83,11 @@ Your own types go through the same code, but aren't covered by those proofs. The
 
 ## What's only tested
 - The walk of other types, such as one that holds itself, has private fields or is `Opaque`. Generated controllers are compared with a hand-written model.
-- The text of each field's path, and of what's printed. Paths are compared with a hand-written model too.
+- The text of each field's path, and of what's printed. Paths are compared with a hand-written model too, and no two fields share one, even with keys that print alike.
 - Which path and rule a `BrokenRule` names, for any type but `Link`.
 - That a mark's case doesn't matter, and that other messages aren't marks.
-- Which types and marks are refused, and that they stop a build.
+- Which types are passed over, which types and marks are refused, and that those stop a build.
 
-Your types' own rules are checked at run time, as the truncated record is built. A record with a million priorities takes about 0.4 seconds and 200 MB.
+Your types' own rules are checked at run time, as the truncated record is built. The exception is a claim that can't be run, such as one about every Int, which is left to your release's proofs.
+
+A million priorities take about 0.4 seconds and 200 MB in a List, and 1 second and 260 MB in a Map. For a type that holds itself, time and memory grow with the square of its depth: 1,000 levels take about 40 MB, and 4,000 take 600 MB.
