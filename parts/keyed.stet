@@ -38,9 +38,7 @@ pub Map<K: Config + Key + Shown + Owned, V: Config + Owned> is Config {
 
   fn collect(self, path: Str, is_marked: Bool, edit found: List<Field>) {
     collect_items(@keys(), joined(path, "keys"), false, edit found)
-    for at, value_path in value_paths(path, @keys()) {
-      @value_at(at).collect(value_path, is_marked, edit found)
-    }
+    collect_values(self, path, is_marked, edit found)
   }
 
   fn truncated(self, path: Str, is_marked: Bool, width: Width) -> Self fails BrokenRule {
@@ -73,6 +71,24 @@ proof fn no_other_map<K: Config + Key + Shown + Owned, V: Config + Owned>(
         and identical(values, after.values())
         and keys.all_distinct(key => key)
     }
+  }
+}
+
+fn collect_values<K: Key + Shown + Copy, V: Config + Owned>(
+  map: Map<K, V>,
+  path: Str,
+  is_marked: Bool,
+  edit found: List<Field>,
+) {
+  claim values_of(found) == values_of(old found) + values_in_items(map.values(), is_marked)
+
+  paths = value_paths(path, map.keys())
+  for at in 0..map.size {
+    invariant values_of(found)
+      == values_of(old found) + values_in_items(map.values()[..at], is_marked)
+
+    map.value_at(at).collect(paths[at], is_marked, edit found)
+    proof one_more_item(map.values(), at, is_marked)
   }
 }
 
