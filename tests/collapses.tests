@@ -59,8 +59,11 @@ test "every value at once fills every level" {
   expect collapses.all(group => group.priorities.size == 256 >> width)
 }
 
+// The model's time grows with the cube of the size.
+type Values = List<u8> where it.size <= 100
+
 // The model takes each pair in turn, as SPEC.md does, and finds a level by dividing.
-test "the grouped pairs are those that a plain model gives" (values: List<u8>, width: Width) {
+test "the grouped pairs are those that a plain model gives" (values: Values, width: Width) {
   fields = List.filled_by(values.size, i => field("{i}", values[i]))
   collapses = find_collapses(fields, width)
   step = 256 >> width
