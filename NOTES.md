@@ -1,24 +1,20 @@
 # Notes
 
 ## Open questions
-- **What if two equal priorities collapse with a third?** SPEC.md groups two fields exactly when their values differ and their truncated values are equal. With a = 0x40, b = 0x40 and c = 0x48 at four bits, that groups a with c and b with c, but not a with b, which no flat list of fields can say. So a group lists distinct priorities, each with the paths of the fields that hold it. Two fields are "grouped together" when they're under different priorities of one group.
-- **Which rule marks a priority?** SPEC.md doesn't say. Here it's a `where` condition whose message is "priority".
 - **What if truncation breaks one of the record's own rules,** such as `where uart < spi`? No such record can exist, so the check fails and names the rule. It also fails if two priorities in a Set, or two keys of a Map, collapse. The failure doesn't list the groups, though SPEC.md promises them. It could carry them, which would save the caller a call of `find_collapses`.
-- **Should a mark that can't be seen be an error?** A misspelled message marks nothing, an `Opaque` type hides any priority inside it, and the walk can't see a `table`'s columns. In each case the check succeeds without those priorities. Messages that merely contain "priority" could be refused, at the cost of refusing honest ones.
-- **Does "any record" include one with a slice, a Deque, a Heap, a stored function, or a Map whose keys don't print?** Here those stop the build. A Deque could be walked as a List is, and such a Map's values could go by position if no Map's went by key.
-- **How deep may a record be?** SPEC.md gives no size. The cost grows with the square of the depth, which only matters for a type that holds itself thousands of times over.
 
 ## Rules that must always hold
 1. A truncated priority keeps the top bits of the original, and the rest are clear.
 2. A priority that was lower than another is no higher after truncation.
 3. Two fields are grouped together exactly when their values differ and their truncated values are equal. So no order is lost without a warning, and no warning is false.
 4. At the full width of eight bits, the record is unchanged and nothing is flagged.
-5. No marked field is missed, however deep it is, and each is reported by its own path.
+5. No marked field is missed, however deep it is, and each is reported by its own path. There are two limits: a priority inside an `Opaque` type, or in a `table`'s column, isn't found.
 6. Nothing but a priority is ever changed.
 7. The check fails only if the truncated values break a rule of the record's own types, or make two keys equal.
 
 ## Other rules
-- A mark's message is compared without regard to case, and has to be just that word. "priority grouping is from 0 to 7" isn't a mark.
+- A group lists distinct values, each with the paths of the fields that hold it. Two fields are "grouped together" when they're under different values of one group. So with a = 0x40, b = 0x40 and c = 0x48 at four bits, a and b are each grouped with c, but not with each other.
+- The mark is a `where` condition's message "priority", in any case. No other message is a mark or an error, whether it's misspelled or says more, as "priority grouping is from 0 to 7" does.
 - A message belongs to the one condition before it, so a record's `where a < 9, b < 9, "priority"` marks only b.
 - A mark on a Map is on its values, and not its keys.
 - Fields are listed in the order of their declarations, with a Map's keys before its values. Collapses, and the priorities in each, go from the lowest value up.
@@ -28,3 +24,5 @@
 - If several rules are broken, the failure names the first that's met, and a field's comes before its record's. In a Map, the keys' rules come first, then the values', and then keys that became equal.
 - A failure's path shows a Map's key as it was written, even if that key is a priority.
 - A line for `Config` that skips a field stops the build, since the truncated record would lose that field's value.
+- So does a slice, a Deque, a Heap, a stored function, or a Map whose keys don't print.
+- There's no limit on a record's depth. README.md says what depth costs.
