@@ -25,6 +25,10 @@ pub fn check<T: Config>(config: T, width: Width) -> Report<T> fails BrokenRule {
     result.collapses == find_collapses(find_fields(config), width)
   }
 
+  claim if fails broken {
+    broken.collapses == find_collapses(find_fields(config), width)
+  }
+
   claim if succeeds { config.truncates_to(result.truncated, false, width) }
 
   // If the truncated values keep the rules of T, so that there is such a record, it's returned.

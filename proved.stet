@@ -239,6 +239,28 @@ pub fn no_order_is_lost_silently(before: Controller, width: Width) -> Report<Con
   report
 }
 
+// Nor does a broken rule hide that. There's no truncated record then, so this goes by the levels.
+pub fn a_failure_hides_no_lost_order(before: Controller, width: Width) -> Report<Controller>
+    fails BrokenRule {
+  spec levels = marked_values(before).map(value => truncate(value, width))
+
+  claim if fails broken {
+    is_order_kept_or_flagged(marked_values(before), levels, broken.collapses)
+  }
+
+  proof walk_sees_the_marked_fields(before)
+  check(before, width) catch broken {
+    proof groups_cover_the_lost_order(
+      find_fields(before),
+      marked_values(before),
+      levels,
+      broken.collapses,
+      width,
+    )
+    fail broken
+  }
+}
+
 spec fn is_order_kept_or_flagged(before: [u8], after: [u8], collapses: [Collapse]) -> Bool {
   after.size == before.size and every i, low in before {
     every j, high in before {

@@ -33,8 +33,9 @@ pub trait Config: Copy reads, builds {
 }
 
 // Truncation made a value that its own type doesn't allow. `path` is empty for the whole
-// configuration, and `rule` is the condition as it's written.
-pub data BrokenRule { path: Text, rule: Text }
+// configuration, and `rule` is the condition as it's written. `collapses` has every group in the
+// configuration, whether or not it broke the rule. The walk leaves it empty, for `check` to fill.
+pub data BrokenRule { path: Text, rule: Text, collapses: List<Collapse> = [] }
 
 BrokenRule is Shown {
   fn text(self) -> Text {

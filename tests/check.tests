@@ -47,7 +47,7 @@ data Kernel { worker: Task }
 test "a field that's truncated out of its range is named" {
   kernel = Kernel { worker: Task { priority: 0x10 } }
   expect check(kernel, 4).truncated == kernel
-  expect check(kernel, 3) fails BrokenRule { path: "worker.priority", rule: "it > 0" }
+  expect check(kernel, 3) fails BrokenRule { path: "worker.priority", rule: "it > 0", .. }
 }
 
 data Link { receive: Priority, send: Priority } where send < 0xf0, receive < send
@@ -55,8 +55,8 @@ data Radio { link: Link }
 
 test "a section whose rule needs the lost order is named, and its collapse can still be found" {
   radio = Radio { link: Link { receive: 0x40, send: 0x41 } }
-  expect check(radio, 4) fails BrokenRule { path: "link", rule: "receive < send" }
-  expect check(radio.link, 4) fails BrokenRule { path: "", rule: "receive < send" }
+  expect check(radio, 4) fails BrokenRule { path: "link", rule: "receive < send", .. }
+  expect check(radio.link, 4) fails BrokenRule { path: "", rule: "receive < send", .. }
   expect find_collapses(find_fields(radio), 4).map(group => group.level) == [0x40]
 }
 
@@ -69,6 +69,7 @@ test "a type's claim can't be broken either" {
   expect check(Watchdog { warning: 1, reset: 2 }, 4) fails BrokenRule {
     path: "",
     rule: "@warning != @reset",
+    ..,
   }
 }
 

@@ -47,6 +47,7 @@ test "an item that breaks its rule is named" {
   expect check(Queue { levels: [0x80, 0x01] }, 4) fails BrokenRule {
     path: "levels[1]",
     rule: "it > 0",
+    ..,
   }
 }
 

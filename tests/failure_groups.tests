@@ -1,6 +1,6 @@
 // A check that fails still lists every group.
 
-import priorities { Config, Priority, Width, check }
+import priorities { Config, Field, Priority, Width, check, find_collapses }
 
 // The lines that a check's failure prints. A newline at the end would add an empty one.
 fn printed(config: any Config, width: Width) -> List<Text> {
@@ -76,4 +76,59 @@ test "a rule of the whole configuration has its groups too, at a width of zero" 
     "once it's truncated, the configuration breaks its rule `receive < send`",
     "0x40 (receive) and 0xc0 (send) collapse into 0x00",
   ]
+}
+
+// It can break a field's rule or a record's, and merge a set's items or a map's keys.
+data Station {
+  links: List<Link>,
+  workers: Map<Priority, Kernel>,
+  reserved: Set<Priority>,
+  wake: Priority,
+}
+
+// Written by hand, so that it shares nothing with the walk.
+fn fields_of(station: Station) -> List<Field> {
+  var fields = List<Field>()
+  for at, link in station.links {
+    fields.push(Field { path: "links[{at}].receive", value: link.receive })
+    fields.push(Field { path: "links[{at}].send", value: link.send })
+  }
+
+  for at, value in station.workers.keys() {
+    fields.push(Field { path: "workers.keys[{at}]", value })
+  }
+
+  for key, kernel in station.workers {
+    fields.push(Field { path: "workers[{key}].worker", value: kernel.worker })
+    fields.push(Field { path: "workers[{key}].log", value: kernel.log })
+  }
+
+  for at, value in station.reserved.keys() { fields.push(Field { path: "reserved[{at}]", value }) }
+  fields.push(Field { path: "wake", value: station.wake })
+  fields
+}
+
+test "a check lists the same groups whether it succeeds or fails" (station: Station, width: Width) {
+  groups = find_collapses(fields_of(station), width)
+  report = check(station, width) catch broken {
+    expect broken.collapses == groups
+    rule_line = "once it's truncated, {broken.path} breaks its rule `{broken.rule}`"
+    expect printed(station, width) == [rule_line] + groups.map(group => "{group}")
+    return
+  }
+
+  expect report.collapses == groups
+}
+
+test "a check returns no record that breaks a rule or has lost an entry" (
+  station: Station,
+  width: Width,
+) {
+  report = check(station, width) catch _ { return }
+  after = report.truncated
+  expect after.links.all(link => link.receive < link.send)
+  expect after.workers.values().all(kernel => kernel.worker > 0)
+  expect after.links.size == station.links.size
+  expect after.workers.size == station.workers.size
+  expect after.reserved.size == station.reserved.size
 }

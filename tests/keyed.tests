@@ -45,11 +45,13 @@ test "an entry is never lost to keys that collapse" {
   expect check(levels([0x11, 0x12], [0x30, 0x40]), 4) fails BrokenRule {
     path: "names",
     rule: "no two keys are equal",
+    ..,
   }
 
   expect check(levels([0x10, 0x20], [0x31, 0x32]), 4) fails BrokenRule {
     path: "reserved",
     rule: "no two keys are equal",
+    ..,
   }
 }
 

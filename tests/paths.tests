@@ -47,7 +47,7 @@ test "each field is found at its path" (board: Board) {
 
 test "a failure names the first field that's truncated to zero" (board: Board, width: Width) {
   if fields_of(board).first_where(field => Int(field.value) < (256 >> width)) is some(first) {
-    expect check(board, width) fails BrokenRule { path: first.path, rule: "it > 0" }
+    expect check(board, width) fails BrokenRule { path: first.path, rule: "it > 0", .. }
   } else {
     expect check(board, width) succeeds
   }
@@ -92,7 +92,7 @@ test "a failure's path is that of the field that broke, and of no other" (
 ) {
   fields = find_fields(labeled)
   if fields.first_where(field => Int(field.value) < (256 >> width)) is some(first) {
-    expect check(labeled, width) fails BrokenRule { path: first.path, rule: "it > 0" }
+    expect check(labeled, width) fails BrokenRule { path: first.path, rule: "it > 0", .. }
     expect fields.count(field => field.path == first.path) == 1
   } else {
     expect check(labeled, width) succeeds
