@@ -1,16 +1,17 @@
 # Notes
 
 ## Open questions
-- **What if truncation breaks one of the record's own rules,** such as `where uart < spi`? No such record can exist, so the check fails and names the rule. It also fails if two priorities in a Set, or two keys of a Map, collapse. The failure doesn't list the groups, though SPEC.md promises them. It could carry them, which would save the caller a call of `find_collapses`.
+- **Does a pattern count as reading `path` and `rule`?** A caller that reads them should build as it did before a failure had `collapses`. `failure.path` does, and so does `BrokenRule { path, rule, .. }`. But Stet has a pattern name every field or end in `..`, so one that's just `BrokenRule { path, rule }` needs that `..`, and the compiler says so. No failure with a third field could avoid that.
 
 ## Rules that must always hold
 1. A truncated priority keeps the top bits of the original, and the rest are clear.
 2. A priority that was lower than another is no higher after truncation.
-3. Two fields are grouped together exactly when their values differ and their truncated values are equal. So no order is lost without a warning, and no warning is false.
+3. Whether a check succeeds or fails, it lists the same groups: two fields are grouped together exactly when their values differ and their truncated values are equal. So no order is lost without a warning, and no warning is false.
 4. At the full width of eight bits, the record is unchanged and nothing is flagged.
 5. No marked field is missed, however deep it is, and each is reported by its own path. There are two limits: a priority inside an `Opaque` type, or in a `table`'s column, isn't found.
 6. Nothing but a priority is ever changed.
 7. The check fails only if the truncated values break a rule of the record's own types, or make two keys equal.
+8. A check never returns a record that breaks one of its own rules or has lost an entry.
 
 ## Other rules
 - A group lists distinct values, each with the paths of the fields that hold it. Two fields are "grouped together" when they're under different values of one group. So with a = 0x40, b = 0x40 and c = 0x48 at four bits, a and b are each grouped with c, but not with each other.
@@ -22,6 +23,7 @@
 - If two of a Map's keys print alike, or one's path would start with another's, all of its values go by position, as in `tasks.values[0]`. Only a key with a text of its own can cause that.
 - A variant adds its case's name to a path, and then the value's name or position, unless it's the case's only value and has no name. An optional, a Box and a Frozen add nothing.
 - If several rules are broken, the failure names the first that's met, and a field's comes before its record's. In a Map, the keys' rules come first, then the values', and then keys that became equal.
+- A failure prints its rule's line, and then each group on a line of its own, with no newline at the end.
 - A failure's path shows a Map's key as it was written, even if that key is a priority.
 - A line for `Config` that skips a field stops the build, since the truncated record would lose that field's value.
 - So does a slice, a Deque, a Heap, a stored function, or a Map whose keys don't print.

@@ -40,7 +40,7 @@ That's demo/main.stet, and it prints:
 
 A collapse has a `level` and two or more distinct `priorities`, each with its original `value` and the `paths` of the fields that hold it.
 
-`check` fails with `BrokenRule` if truncation breaks one of your types' own rules, such as `where receive < send`, or makes two keys of a Map or a Set equal. `find_collapses(find_fields(config), width)` still gives the collapses then.
+`check` fails with `BrokenRule` if truncation breaks one of your types' own rules, such as `where receive < send`, or makes two keys of a Map or a Set equal. The failure has the `path` and the `rule`, and the same `collapses` that a success would: every group in the configuration, whether or not it has to do with that rule.
 
 ## Marking a priority
 A field is a priority if it's a `u8` with a rule whose message is "priority". `Priority` is such a type, and is the safest mark, since a misspelled message marks nothing.

@@ -40,7 +40,9 @@ pub data BrokenRule { path: Text, rule: Text, collapses: List<Collapse> = [] }
 BrokenRule is Shown {
   fn text(self) -> Text {
     subject = if @path.is_empty() { "the configuration" } else { @path[..] }
-    "once it's truncated, {subject} breaks its rule `{@rule}`"
+    var lines = "once it's truncated, {subject} breaks its rule `{@rule}`"
+    for collapse in @collapses { lines.add("\n{collapse}") }
+    lines
   }
 }
 

@@ -1,6 +1,6 @@
 #!/bin/sh
-# Adds the package to a new program, and runs a million priorities through it. Adding a package
-# checks its guards for any types, which the package's own build doesn't.
+# Adds the package to a new program, and runs a million priorities through a check that succeeds and
+# one that fails. Adding a package checks its guards for any types, which its own build doesn't.
 set -e
 package=$PWD
 app=$(mktemp -d)
@@ -19,8 +19,15 @@ fn main() {
   report = priorities.check(Controller { tasks, vectors: Map(), reserved: Set() }, 4)
   flagged = report.collapses.sum(group => group.priorities.sum(priority => priority.paths.size))
   Console.print("{report.collapses.size} {flagged} {report.truncated.tasks[255].priority}")
+
+  reserved = Set<Priority>.of([0x31, 0x32])
+  _ = priorities.check(Controller { tasks, vectors: Map(), reserved }, 4) catch broken {
+    listed = broken.collapses.sum(group => group.priorities.sum(priority => priority.paths.size))
+    Console.print("{broken.path} {listed} {"{broken}".lines().size}")
+  }
 }
 END
 stet add "$package" acme/priorities
 stet build
-test "$(tmp/main)" = "16 1000000 240"
+test "$(tmp/main)" = "16 1000000 240
+reserved 1000002 17"
