@@ -11,7 +11,7 @@
 5. No marked field is missed, however deep it is, and each is reported by its own path. There are two limits: a priority inside an `Opaque` type, or in a `table`'s column, isn't found.
 6. Nothing but a priority is ever changed.
 7. The check fails only if the truncated values break a rule of the record's own types, or make two keys equal.
-8. A check never returns a record that breaks one of its own rules or has lost an entry.
+8. A check never returns a record that breaks one of its own rules or has lost an entry. A type's claim that can't be run is kept by the caller's release, which has to prove it.
 
 ## Other rules
 - A group lists distinct values, each with the paths of the fields that hold it. Two fields are "grouped together" when they're under different values of one group. So with a = 0x40, b = 0x40 and c = 0x48 at four bits, a and b are each grouped with c, but not with each other.

@@ -40,7 +40,31 @@ That's demo/main.stet, and it prints:
 
 A collapse has a `level` and two or more distinct `priorities`, each with its original `value` and the `paths` of the fields that hold it.
 
-`check` fails with `BrokenRule` if truncation breaks one of your types' own rules, such as `where receive < send`, or makes two keys of a Map or a Set equal. The failure has the `path` and the `rule`, and the same `collapses` that a success would: every group in the configuration, whether or not it has to do with that rule.
+## When a rule breaks
+`check` fails with `BrokenRule` if truncation breaks one of your types' own rules, such as `where receive < send`, or makes two keys of a Map or a Set equal. The failure has the `path` and the `rule`, and the same `collapses` that a success would: every group in the configuration, whether or not it has to do with that rule. The list is empty if nothing collapsed.
+
+```stet
+data Link { receive: Priority, send: Priority } where receive < send
+data Board { overcurrent: Priority, pwm: Priority, uart: Link }
+
+fn main() -> u8 {
+  board = Board { overcurrent: 0x00, pwm: 0x08, uart: Link { receive: 0x40, send: 0x48 } }
+  _ = priorities.check(board, 4) catch broken {
+    Console.print("{broken}")
+    return 1
+  }
+
+  0
+}
+```
+
+That's demo/broken_rule.stet, and it prints:
+
+    once it's truncated, uart breaks its rule `receive < send`
+    0x00 (overcurrent) and 0x08 (pwm) collapse into 0x00
+    0x40 (uart.receive) and 0x48 (uart.send) collapse into 0x40
+
+Catch the failure and print it, as that does. If it's logged, or ends `main`, Stet puts it on one line and cuts it at 1,000 bytes. To match it by a pattern, name all three fields or end with `..`, as in `BrokenRule { path, rule, .. }`.
 
 ## Marking a priority
 A field is a priority if it's a `u8` with a rule whose message is "priority". `Priority` is such a type, and is the safest mark, since a misspelled message marks nothing.
@@ -73,7 +97,9 @@ For every value and width:
 The walk is proved for every value of one sample type, `Controller` in proved.stet, at every width. It has nested records, a tuple, a variant, an optional, lists, arrays, maps, sets, a Box, a Frozen and a distinct type. Its marks are on types, fields, collections and a record, which has two. The proofs compare the walk with a description of that type that's written by hand:
 - The values that are found are just those of the marked fields, in order.
 - If `check` succeeds, each of those is truncated in the record that it returns. Everything else is as it was, including the other fields of a list's items, a map's unmarked keys, and the order of entries.
-- If `check` succeeds, a priority that was lower than another is still lower, or else one group lists both values. The collapses are just those of the fields that were found.
+- If `check` succeeds, a priority that was lower than another is still lower, or else one group lists both values.
+- If `check` fails, one group lists both values of any two priorities that differ and land on one level.
+- Whether it succeeds or fails, the collapses are just those of the fields that were found.
 - `check` succeeds whenever there's a record that holds the truncated values. So it fails only if they break a rule, or make two keys equal.
 - At eight bits, `check` succeeds, the record is unchanged and nothing is flagged.
 
@@ -90,4 +116,4 @@ Your own types go through the same code, but aren't covered by those proofs. The
 
 Your types' own rules are checked at run time, as the truncated record is built. The exception is a claim that can't be run, such as one about every Int, which is left to your release's proofs.
 
-A million priorities take about 0.4 seconds and 200 MB in a List, and 1 second and 260 MB in a Map. For a type that holds itself, time and memory grow with the square of its depth: 1,000 levels take about 40 MB, and 4,000 take 600 MB.
+A million priorities take about 0.4 seconds and 200 MB in a List, and 1 second and 260 MB in a Map. A check that fails costs about as much as one that succeeds. For a type that holds itself, time and memory grow with the square of its depth: 1,000 levels take about 40 MB, and 4,000 take 600 MB.
