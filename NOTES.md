@@ -1,7 +1,7 @@
 # Notes
 
 ## Open questions
-- **Does a pattern count as reading `path` and `rule`?** A caller that reads them should build as it did before a failure had `collapses`. `failure.path` does, and so does `BrokenRule { path, rule, .. }`. But Stet has a pattern name every field or end in `..`, so one that's just `BrokenRule { path, rule }` needs that `..`, and the compiler says so. No failure with a third field could avoid that.
+- **Is it enough that a bound is a rule that Stet reports as a range?** A package only learns a rule's constants if the `where` compares `it` or a field directly with integers that are known without running code. So `it >= ceiling` isn't seen as a bound if `ceiling` comes from a function call, a record or an array. Nor is `it.value > 0`, `it is 1..=9` or a type's `claim`. `spread` takes those as it does any other rule. A success is still the right placing. But it may report a broken rule where a placing exists or the values are crowded, and the run and the narrowest width of a failure leave those rules out.
 
 ## Rules that must always hold
 1. A truncated priority keeps the top bits of the original, and the rest are clear.
@@ -11,7 +11,10 @@
 5. No marked field is missed, however deep it is, and each is reported by its own path. There are two limits: a priority inside an `Opaque` type, or in a `table`'s column, isn't found.
 6. Nothing but a priority is ever changed.
 7. The check fails only if the truncated values break a rule of the record's own types, or make two keys equal.
-8. A check never returns a record that breaks one of its own rules or has lost an entry. A type's claim that can't be run is kept by the caller's release, which has to prove it.
+8. Neither a check nor a spread ever returns a record that breaks one of its own rules or has lost an entry. A type's claim that can't be run is kept by the caller's release, which has to prove it.
+9. Any two priorities compare in a spread configuration just as they did as written: lower stays lower, and equal stays equal.
+10. Checking a spread configuration at that width succeeds, changes nothing and lists no groups.
+11. Spreading reports no room only when no placing exists.
 
 ## Other rules
 - A group lists distinct values, each with the paths of the fields that hold it. Two fields are "grouped together" when they're under different values of one group. So with a = 0x40, b = 0x40 and c = 0x48 at four bits, a and b are each grouped with c, but not with each other.
@@ -25,6 +28,12 @@
 - If several rules are broken, the failure names the first that's met, and a field's comes before its record's. In a Map, the keys' rules come first, then the values', and then keys that became equal.
 - A failure prints its rule's line, and then each group on a line of its own, with no newline at the end.
 - A failure's path shows a Map's key as it was written, even if that key is a priority.
+- A pattern on a failure names every field, or ends in `..`.
+- A placing gives each distinct value a level, a lower value a strictly lower one, within the bounds of every field that holds the value. `spread` takes the one with the fewest steps from truncation, counting each value once. Among ties, it takes the higher level at the lowest value where they differ.
+- A bound only counts where there's a priority to bound, so one on an empty list's items, an optional that's none or a variant's other case doesn't. A rule on a collection's size is never a bound.
+- `spread` fails with too many values before it asks whether they're crowded, and with either before a broken rule. A crowded run is the shortest that has no placing by itself, and the lowest of those. It may be a single value.
+- The narrowest width goes by the bounds alone, so spreading at that width may still break another rule.
+- If the chosen placing breaks a rule that isn't a bound, no other is tried. That failure picks its path and rule as a check's does, and has no groups.
 - A line for `Config` that skips a field stops the build, since the truncated record would lose that field's value.
 - So does a slice, a Deque, a Heap, a stored function, or a Map whose keys don't print.
 - There's no limit on a record's depth. README.md says what depth costs.
