@@ -45,7 +45,7 @@ pub fn check<T: Config>(config: T, width: Width) -> Report<T> fails BrokenRule {
   }
 
   // Finding the groups first, just once, would raise a deep record's peak memory by a sixth.
-  truncated = config.truncated("", false, width) catch broken {
+  truncated = config.rewritten("", false, :truncated(width)) catch broken {
     fail BrokenRule { ..broken, collapses: find_collapses(find_fields(config), width) }
   }
 

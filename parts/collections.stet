@@ -9,17 +9,17 @@ pub Optional<T: Config> is Config {
     if self is some(value) { value.priority_values(is_marked) } else { [] }
   }
 
-  spec fn truncates_to(self, after: Self, is_marked: Bool, width: Width) -> Bool {
+  spec fn rewrites_to(self, after: Self, is_marked: Bool, levels: Levels) -> Bool {
     value = self else return after is none
-    after is some(kept) and value.truncates_to(kept, is_marked, width)
+    after is some(kept) and value.rewrites_to(kept, is_marked, levels)
   }
 
   fn collect(self, path: Str, is_marked: Bool, edit found: List<Field>) {
     if self is some(value) { value.collect(path, is_marked, edit found) }
   }
 
-  fn truncated(self, path: Str, is_marked: Bool, width: Width) -> Self fails BrokenRule {
-    if self is some(value) { some(value.truncated(path, is_marked, width)) } else { none }
+  fn rewritten(self, path: Str, is_marked: Bool, levels: Levels) -> Self fails BrokenRule {
+    if self is some(value) { some(value.rewritten(path, is_marked, levels)) } else { none }
   }
 }
 
@@ -28,17 +28,17 @@ pub List<T: Config> is Config {
 
   spec fn priority_values(self, is_marked: Bool) -> [u8] { values_in_items(self, is_marked) }
 
-  spec fn truncates_to(self, after: Self, is_marked: Bool, width: Width) -> Bool {
-    items_truncate_to(self, after, is_marked, width)
+  spec fn rewrites_to(self, after: Self, is_marked: Bool, levels: Levels) -> Bool {
+    items_rewrite_to(self, after, is_marked, levels)
   }
 
   fn collect(self, path: Str, is_marked: Bool, edit found: List<Field>) {
     collect_items(self, path, is_marked, edit found)
   }
 
-  fn truncated(self, path: Str, is_marked: Bool, width: Width) -> Self fails BrokenRule {
+  fn rewritten(self, path: Str, is_marked: Bool, levels: Levels) -> Self fails BrokenRule {
     var items = copy self
-    truncate_items(self, edit items, path, is_marked, width)
+    rewrite_items(self, edit items, path, is_marked, levels)
     items
   }
 }
@@ -48,17 +48,17 @@ pub Array<T: Config, n> is Config {
 
   spec fn priority_values(self, is_marked: Bool) -> [u8] { values_in_items(self, is_marked) }
 
-  spec fn truncates_to(self, after: Self, is_marked: Bool, width: Width) -> Bool {
-    items_truncate_to(self, after, is_marked, width)
+  spec fn rewrites_to(self, after: Self, is_marked: Bool, levels: Levels) -> Bool {
+    items_rewrite_to(self, after, is_marked, levels)
   }
 
   fn collect(self, path: Str, is_marked: Bool, edit found: List<Field>) {
     collect_items(self, path, is_marked, edit found)
   }
 
-  fn truncated(self, path: Str, is_marked: Bool, width: Width) -> Self fails BrokenRule {
+  fn rewritten(self, path: Str, is_marked: Bool, levels: Levels) -> Self fails BrokenRule {
     var items = copy self
-    truncate_items(self, edit items, path, is_marked, width)
+    rewrite_items(self, edit items, path, is_marked, levels)
     items
   }
 }
@@ -67,25 +67,25 @@ spec fn values_in_items<T: Config>(items: [T], is_marked: Bool) -> [u8] {
   items.flat_map(item => item.priority_values(is_marked))
 }
 
-spec fn items_truncate_to<T: Config>(
+spec fn items_rewrite_to<T: Config>(
   items: [T],
   after: [T],
   is_marked: Bool,
-  width: Width,
+  levels: Levels,
 ) -> Bool {
   after.size == items.size
-    and every i, item in items { item.truncates_to(after[i], is_marked, width) }
+    and every i, item in items { item.rewrites_to(after[i], is_marked, levels) }
 }
 
-spec fn truncates_only_to<T: Config>(item: T, done: T, is_marked: Bool, width: Width) -> Bool {
+spec fn rewrites_only_to<T: Config>(item: T, done: T, is_marked: Bool, levels: Levels) -> Bool {
   every after: T {
-    if item.truncates_to(after, is_marked, width) { identical(done, after) }
+    if item.rewrites_to(after, is_marked, levels) { identical(done, after) }
   }
 }
 
-// Whether the item's type has no value that could be its truncation.
-spec fn breaks_a_rule<T: Config>(item: T, is_marked: Bool, width: Width) -> Bool {
-  every after: T { not item.truncates_to(after, is_marked, width) }
+// Whether the item's type has no value that it could be rewritten to.
+spec fn breaks_a_rule<T: Config>(item: T, is_marked: Bool, levels: Levels) -> Bool {
+  every after: T { not item.rewrites_to(after, is_marked, levels) }
 }
 
 fn collect_items<T: Config>(items: [T], path: Str, is_marked: Bool, edit found: List<Field>) {
@@ -94,35 +94,38 @@ fn collect_items<T: Config>(items: [T], path: Str, is_marked: Bool, edit found: 
   for at, item in items { item.collect("{path}[{at}]", is_marked, edit found) }
 }
 
-// Writes the truncated items to `out`.
-fn truncate_items<T: Config>(items: [T], edit out: [T], path: Str, is_marked: Bool, width: Width)
+// Writes the rewritten items to `out`.
+fn rewrite_items<T: Config>(items: [T], edit out: [T], path: Str, is_marked: Bool, levels: Levels)
     fails BrokenRule {
   from items
   require out.size == items.size
   claim if succeeds {
-    values_in_items(out, is_marked) == truncate_each(values_in_items(items, is_marked), width)
+    values_in_items(out, is_marked) == levels_of(values_in_items(items, is_marked), levels)
   }
 
-  claim if all_fit(values_in_items(items, is_marked), width) { succeeds and identical(out, items) }
-  claim if succeeds { items_truncate_to(items, out, is_marked, width) }
+  claim if all_stay(values_in_items(items, is_marked), levels) {
+    succeeds and identical(out, items)
+  }
+
+  claim if succeeds { items_rewrite_to(items, out, is_marked, levels) }
   claim if succeeds {
-    every i, item in items { truncates_only_to(item, out[i], is_marked, width) }
+    every i, item in items { rewrites_only_to(item, out[i], is_marked, levels) }
   }
 
   claim if fails {
-    any item in items { breaks_a_rule(item, is_marked, width) }
+    any item in items { breaks_a_rule(item, is_marked, levels) }
   }
 
   for at, item in items {
-    invariant every i in 0..at { items[i].truncates_to(out[i], is_marked, width) }
-    invariant every i in 0..at { truncates_only_to(items[i], out[i], is_marked, width) }
+    invariant every i in 0..at { items[i].rewrites_to(out[i], is_marked, levels) }
+    invariant every i in 0..at { rewrites_only_to(items[i], out[i], is_marked, levels) }
     invariant values_in_items(out[..at], is_marked)
-      == truncate_each(values_in_items(items[..at], is_marked), width)
-    invariant if all_fit(values_in_items(items, is_marked), width) {
+      == levels_of(values_in_items(items[..at], is_marked), levels)
+    invariant if all_stay(values_in_items(items, is_marked), levels) {
       identical(out[..at], items[..at])
     }
 
-    out[at] = item.truncated("{path}[{at}]", is_marked, width)
+    out[at] = item.rewritten("{path}[{at}]", is_marked, levels)
     proof one_more_item(out, at, is_marked)
     proof one_more_item(items, at, is_marked)
   }

@@ -8,17 +8,17 @@ pub Set<K: Config + Key + Owned> is Config {
 
   spec fn priority_values(self, is_marked: Bool) -> [u8] { values_in_items(@keys(), is_marked) }
 
-  spec fn truncates_to(self, after: Self, is_marked: Bool, width: Width) -> Bool {
-    items_truncate_to(@keys(), after.keys(), is_marked, width)
+  spec fn rewrites_to(self, after: Self, is_marked: Bool, levels: Levels) -> Bool {
+    items_rewrite_to(@keys(), after.keys(), is_marked, levels)
   }
 
   fn collect(self, path: Str, is_marked: Bool, edit found: List<Field>) {
     collect_items(@keys(), path, is_marked, edit found)
   }
 
-  fn truncated(self, path: Str, is_marked: Bool, width: Width) -> Self fails BrokenRule {
+  fn rewritten(self, path: Str, is_marked: Bool, levels: Levels) -> Self fails BrokenRule {
     proof maps_go_by_entries()
-    set = Set.of(@keys().truncated(path, is_marked, width))
+    set = Set.of(@keys().rewritten(path, is_marked, levels))
     if set.size < @size { fail merged_keys(path) }
     set
   }
@@ -31,9 +31,9 @@ pub Map<K: Config + Key + Shown + Owned, V: Config + Owned> is Config {
     values_in_items(@keys(), false) + values_in_items(@values(), is_marked)
   }
 
-  spec fn truncates_to(self, after: Self, is_marked: Bool, width: Width) -> Bool {
-    items_truncate_to(@keys(), after.keys(), false, width)
-      and items_truncate_to(@values(), after.values(), is_marked, width)
+  spec fn rewrites_to(self, after: Self, is_marked: Bool, levels: Levels) -> Bool {
+    items_rewrite_to(@keys(), after.keys(), false, levels)
+      and items_rewrite_to(@values(), after.values(), is_marked, levels)
   }
 
   fn collect(self, path: Str, is_marked: Bool, edit found: List<Field>) {
@@ -41,32 +41,32 @@ pub Map<K: Config + Key + Shown + Owned, V: Config + Owned> is Config {
     collect_values(self, path, is_marked, edit found)
   }
 
-  fn truncated(self, path: Str, is_marked: Bool, width: Width) -> Self fails BrokenRule {
+  fn rewritten(self, path: Str, is_marked: Bool, levels: Levels) -> Self fails BrokenRule {
     proof maps_go_by_entries()
 
     // Editing these in place keeps their sizes, which a caller's release has to see for any K and
     // V.
     var keys = @keys(), values = @values()
-    truncate_items(@keys(), edit keys, joined(path, "keys"), false, width)
-    truncate_values(self, edit values, path, is_marked, width)
-    proof no_other_map(self, keys, values, is_marked, width)
+    rewrite_items(@keys(), edit keys, joined(path, "keys"), false, levels)
+    rewrite_values(self, edit values, path, is_marked, levels)
+    proof no_other_map(self, keys, values, is_marked, levels)
     zipped(keys, values) else fail merged_keys(path)
   }
 }
 
-// If any map is a truncation of this one, it has these keys and values, so the keys are distinct.
+// If any map is a rewriting of this one, it has these keys and values, so the keys are distinct.
 proof fn no_other_map<K: Config + Key + Shown + Owned, V: Config + Owned>(
   map: Map<K, V>,
   keys: [K],
   values: [V],
   is_marked: Bool,
-  width: Width,
+  levels: Levels,
 ) {
   require keys.size == map.size, values.size == map.size
-  require every i, key in map.keys() { truncates_only_to(key, keys[i], false, width) }
-  require every i, value in map.values() { truncates_only_to(value, values[i], is_marked, width) }
+  require every i, key in map.keys() { rewrites_only_to(key, keys[i], false, levels) }
+  require every i, value in map.values() { rewrites_only_to(value, values[i], is_marked, levels) }
   claim every after: Map<K, V> {
-    if map.truncates_to(after, is_marked, width) {
+    if map.rewrites_to(after, is_marked, levels) {
       identical(keys, after.keys())
         and identical(values, after.values())
         and keys.all_distinct(key => key)
@@ -92,46 +92,44 @@ fn collect_values<K: Key + Shown + Copy, V: Config + Owned>(
   }
 }
 
-// Writes the map's truncated values to `out`.
-fn truncate_values<K: Key + Shown + Copy, V: Config + Owned>(
+// Writes the map's rewritten values to `out`.
+fn rewrite_values<K: Key + Shown + Copy, V: Config + Owned>(
   map: Map<K, V>,
   edit out: [V],
   path: Str,
   is_marked: Bool,
-  width: Width,
+  levels: Levels,
 ) fails BrokenRule {
   require out.size == map.size
 
   spec before = values_in_items(map.values(), is_marked)
 
-  claim if succeeds {
-    values_in_items(out, is_marked) == truncate_each(before, width)
-  }
+  claim if succeeds { values_in_items(out, is_marked) == levels_of(before, levels) }
 
-  claim if all_fit(before, width) { succeeds and identical(out, map.values()) }
-  claim if succeeds { items_truncate_to(map.values(), out, is_marked, width) }
+  claim if all_stay(before, levels) { succeeds and identical(out, map.values()) }
+  claim if succeeds { items_rewrite_to(map.values(), out, is_marked, levels) }
   claim if succeeds {
-    every i, value in map.values() { truncates_only_to(value, out[i], is_marked, width) }
+    every i, value in map.values() { rewrites_only_to(value, out[i], is_marked, levels) }
   }
 
   claim if fails {
-    any value in map.values() { breaks_a_rule(value, is_marked, width) }
+    any value in map.values() { breaks_a_rule(value, is_marked, levels) }
   }
 
   paths = value_paths(path, map.keys())
   for at in 0..map.size {
-    // Each value that's done is a truncation of the original, and the only one.
+    // Each value that's done is a rewriting of the original, and the only one.
     invariant every i in 0..at {
-      map.values()[i].truncates_to(out[i], is_marked, width)
-        and truncates_only_to(map.values()[i], out[i], is_marked, width)
+      map.values()[i].rewrites_to(out[i], is_marked, levels)
+        and rewrites_only_to(map.values()[i], out[i], is_marked, levels)
     }
 
-    // The values that are done hold the truncated priorities, as in `truncate_items`.
+    // The values that are done hold the priorities' levels, as in `rewrite_items`.
     invariant values_in_items(out[..at], is_marked)
-      == truncate_each(values_in_items(map.values()[..at], is_marked), width)
-    invariant if all_fit(before, width) { identical(out[..at], map.values()[..at]) }
+      == levels_of(values_in_items(map.values()[..at], is_marked), levels)
+    invariant if all_stay(before, levels) { identical(out[..at], map.values()[..at]) }
 
-    out[at] = map.value_at(at).truncated(paths[at], is_marked, width)
+    out[at] = map.value_at(at).rewritten(paths[at], is_marked, levels)
     proof one_more_item(out, at, is_marked)
     proof one_more_item(map.values(), at, is_marked)
   }

@@ -2,6 +2,16 @@
 
 part of priorities
 
+// Which level the walk gives each value: the one that it truncates to, or the one in a table.
+internal type Levels = truncated(Width) | placed([u8; 256])
+
+internal fn level_of(value: u8, levels: Levels) -> u8 {
+  match levels {
+    :truncated(width) => truncate(value, width)
+    :placed(by_value) => by_value[value]
+  }
+}
+
 // A type that can be searched for priorities. Most need no line for this, since they meet it by
 // their shape. In each member, `is_marked` says whether a rule has marked this value as a priority.
 pub trait Config: Copy reads, builds {
@@ -13,23 +23,28 @@ pub trait Config: Copy reads, builds {
   // The values of the priorities inside, in the order of their declarations.
   spec priority_values(self, is_marked: Bool) -> [u8]
 
-  // Whether `after` is this value with its priorities truncated, and all else as it was.
-  spec truncates_to(self, after: Self, is_marked: Bool, width: Width) -> Bool
+  // Whether `after` is this value with its priorities at their levels, and all else as it was.
+  spec rewrites_to(self, after: Self, is_marked: Bool, levels: Levels) -> Bool
 
   internal collect(self, path: Str, is_marked: Bool, edit found: List<Field>)
     claim values_of(found) == values_of(old found) + @priority_values(is_marked)
 
-  internal truncated(self, path: Str, is_marked: Bool, width: Width) -> Self fails BrokenRule
+  internal rewritten(self, path: Str, is_marked: Bool, levels: Levels) -> Self fails BrokenRule
     from self
     claim if succeeds {
-      result.priority_values(is_marked) == truncate_each(@priority_values(is_marked), width)
+      result.priority_values(is_marked) == levels_of(@priority_values(is_marked), levels)
     }
-    claim if all_fit(@priority_values(is_marked), width) { succeeds and identical(result, self) }
-    claim if succeeds { @truncates_to(result, is_marked, width) }
+    claim if all_stay(@priority_values(is_marked), levels) { succeeds and identical(result, self) }
+    claim if succeeds { @rewrites_to(result, is_marked, levels) }
     // Every value of a type keeps that type's rules, so only a broken rule can make this fail.
     claim every after: Self {
-      if @truncates_to(after, is_marked, width) { succeeds and identical(result, after) }
+      if @rewrites_to(after, is_marked, levels) { succeeds and identical(result, after) }
     }
+}
+
+// Whether `after` is this value with its priorities truncated, and all else as it was.
+pub spec fn Config.truncates_to(self, after: Self, is_marked: Bool, width: Width) -> Bool {
+  @rewrites_to(after, is_marked, :truncated(width))
 }
 
 // Truncation made a value that its own type doesn't allow. `path` is empty for the whole
@@ -76,6 +91,10 @@ every Index is Opaque {}
 
 spec fn values_of(fields: [Field]) -> [u8] { fields.map(field => field.value) }
 
+spec fn levels_of(values: [u8], levels: Levels) -> [u8] {
+  values.map(value => level_of(value, levels))
+}
+
 spec fn truncate_each(values: [u8], width: Width) -> [u8] {
   values.map(value => truncate(value, width))
 }
@@ -83,6 +102,11 @@ spec fn truncate_each(values: [u8], width: Width) -> [u8] {
 // Whether truncation would change none of the values.
 spec fn all_fit(values: [u8], width: Width) -> Bool {
   every value in values { truncate(value, width) == value }
+}
+
+// Whether each of the values is its own level.
+spec fn all_stay(values: [u8], levels: Levels) -> Bool {
+  every value in values { level_of(value, levels) == value }
 }
 
 // A tuple's parts have no names, so they go by their positions.
@@ -107,29 +131,29 @@ pub u8 is Config {
     if is_marked { [self] } else { [] }
   }
 
-  spec fn truncates_to(self, after: Self, is_marked: Bool, width: Width) -> Bool {
-    after == if is_marked { truncate(self, width) } else { self }
+  spec fn rewrites_to(self, after: Self, is_marked: Bool, levels: Levels) -> Bool {
+    after == if is_marked { level_of(self, levels) } else { self }
   }
 
   fn collect(self, path: Str, is_marked: Bool, edit found: List<Field>) {
     if is_marked { found.push(Field { path, value: self }) }
   }
 
-  fn truncated(self, _path: Str, is_marked: Bool, width: Width) -> u8 {
-    if is_marked { truncate(self, width) } else { self }
+  fn rewritten(self, _path: Str, is_marked: Bool, levels: Levels) -> u8 {
+    if is_marked { level_of(self, levels) } else { self }
   }
 }
 
 every Opaque is Config {
   spec fn priority_values(self, _is_marked: Bool) -> [u8] { [] }
 
-  spec fn truncates_to(self, after: Self, _is_marked: Bool, _width: Width) -> Bool {
+  spec fn rewrites_to(self, after: Self, _is_marked: Bool, _levels: Levels) -> Bool {
     identical(after, self)
   }
 
   fn collect(self, _path: Str, _is_marked: Bool, edit _found: List<Field>) {}
 
-  fn truncated(self, _path: Str, _is_marked: Bool, _width: Width) -> Self { self }
+  fn rewritten(self, _path: Str, _is_marked: Bool, _levels: Levels) -> Self { self }
 }
 
 // A field's own `where` gives it a refined type, so that's found here too.
@@ -145,9 +169,9 @@ every wrapper of Config is Config {
     values
   }
 
-  spec fn truncates_to(self, after: Self, is_marked: Bool, width: Width) -> Bool {
+  spec fn rewrites_to(self, after: Self, is_marked: Bool, levels: Levels) -> Bool {
     for part in Self {
-      if not self[part].truncates_to(after[part], is_marked or has_mark<Self>, width) {
+      if not self[part].rewrites_to(after[part], is_marked or has_mark<Self>, levels) {
         return false
       }
     }
@@ -161,9 +185,9 @@ every wrapper of Config is Config {
     }
   }
 
-  fn truncated(self, path: Str, is_marked: Bool, width: Width) -> Self fails BrokenRule {
+  fn rewritten(self, path: Str, is_marked: Bool, levels: Levels) -> Self fails BrokenRule {
     Self {
-      for part => self[part].truncated(path, is_marked or has_mark<Self>, width)
+      for part => self[part].rewritten(path, is_marked or has_mark<Self>, levels)
     } catch Unmet(unmet) {
       fail BrokenRule { path, rule: Self.facts.rules[unmet.rule].source }
     }
@@ -180,9 +204,9 @@ every record of Config is Config {
     values
   }
 
-  spec fn truncates_to(self, after: Self, _is_marked: Bool, width: Width) -> Bool {
+  spec fn rewrites_to(self, after: Self, _is_marked: Bool, levels: Levels) -> Bool {
     for part in Self {
-      if not self[part].truncates_to(after[part], marked_fields<Self>[part.index], width) {
+      if not self[part].rewrites_to(after[part], marked_fields<Self>[part.index], levels) {
         return false
       }
     }
@@ -200,12 +224,12 @@ every record of Config is Config {
     }
   }
 
-  fn truncated(self, path: Str, _is_marked: Bool, width: Width) -> Self fails BrokenRule {
+  fn rewritten(self, path: Str, _is_marked: Bool, levels: Levels) -> Self fails BrokenRule {
     Self {
-      for part => self[part].truncated(
+      for part => self[part].rewritten(
         part_path(path, part.name, part.index),
         marked_fields<Self>[part.index],
-        width,
+        levels,
       )
     } catch Unmet(unmet) {
       fail BrokenRule { path, rule: Self.facts.rules[unmet.rule].source }
@@ -224,12 +248,12 @@ every variant of Config is Config {
     }
   }
 
-  spec fn truncates_to(self, after: Self, _is_marked: Bool, width: Width) -> Bool {
+  spec fn rewrites_to(self, after: Self, _is_marked: Bool, levels: Levels) -> Bool {
     match self {
       for case(held) => {
         case(kept) = after else return false
         for part in case {
-          if not held[part].truncates_to(kept[part], false, width) { return false }
+          if not held[part].rewrites_to(kept[part], false, levels) { return false }
         }
 
         true
@@ -249,13 +273,13 @@ every variant of Config is Config {
     }
   }
 
-  fn truncated(self, path: Str, _is_marked: Bool, width: Width) -> Self fails BrokenRule {
+  fn rewritten(self, path: Str, _is_marked: Bool, levels: Levels) -> Self fails BrokenRule {
     match self {
       for case(held) => case {
-        for part => held[part].truncated(
+        for part => held[part].rewritten(
           case_path(path, case.name, case.size, part.name, part.index),
           false,
-          width,
+          levels,
         )
       }
     }
