@@ -1,5 +1,5 @@
 // Truncates the priorities in a controller's configuration to the bits that a chip implements, and
-// flags the distinct priorities that collapse into one.
+// flags the distinct priorities that collapse into one, or spreads them out so that none do.
 
 pub module
 
@@ -10,8 +10,10 @@ import time
 import type_parts { Array, Optional, Refused, Rule, Unmet }
 
 part parts/truncation, parts/collapses, parts/marks, parts/walk, parts/collections, parts/keyed
+part parts/placing, parts/spreading
 
 pub data Report<T> { truncated: T, collapses: List<Collapse> }
+pub data Spread<T> { spread: T, moves: List<Move> }
 
 // Returns the configuration as a chip that implements `width` bits would hold it, and the groups of
 // priorities whose order that loses. It fails if the truncated values break a rule of the
@@ -50,6 +52,18 @@ pub fn check<T: Config>(config: T, width: Width) -> Report<T> fails BrokenRule {
   }
 
   Report { truncated, collapses: find_collapses(find_fields(config), width) }
+}
+
+// Returns the configuration with each distinct priority on a level of its own, in the same order
+// and as near as can be to where truncation would put it, and the values that had to move.
+pub fn spread<T: Config>(config: T, width: Width) -> Spread<T> fails TooMany | BrokenBySpread {
+  priorities = distinct_priorities(find_fields(config))
+  by_value = level_table(priorities, place(priorities, width))
+  rewritten = config.rewritten("", false, :placed(by_value)) catch broken {
+    fail BrokenBySpread { path: broken.path, rule: broken.rule }
+  }
+
+  Spread { spread: rewritten, moves: find_moves(priorities, by_value, width) }
 }
 
 // Returns every priority field in a configuration, in the order of their declarations.

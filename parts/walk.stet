@@ -54,11 +54,15 @@ pub data BrokenRule { path: Text, rule: Text, collapses: List<Collapse> = [] }
 
 BrokenRule is Shown {
   fn text(self) -> Text {
-    subject = if @path.is_empty() { "the configuration" } else { @path[..] }
-    var lines = "once it's truncated, {subject} breaks its rule `{@rule}`"
+    var lines = broken_rule_line("truncated", @path, @rule)
     for collapse in @collapses { lines.add("\n{collapse}") }
     lines
   }
+}
+
+fn broken_rule_line(change: Str, path: Str, rule: Str) -> Text {
+  subject = if path.is_empty() { "the configuration" } else { path }
+  "once it's {change}, {subject} breaks its rule `{rule}`"
 }
 
 // A type that holds no priorities, and so isn't looked into.

@@ -1,6 +1,14 @@
-import priorities { Config, find_fields }
+import priorities { Config, Width, find_fields, spread }
 
 // Each priority field in a configuration, as "path=value".
 pub fn listed(config: any Config) -> Text {
   find_fields(config).map(field => "{field.path}={field.value}").join(" ")
+}
+
+// What spreading comes to: the priorities and then each move on a line, or the failure.
+pub fn spread_out(config: any Config, width: Width) -> Text {
+  result = spread(config, width) catch failure { return "{failure}" }
+  var lines = find_fields(result.spread).map(field => "0x{field.value.hex(2)}").join(" ")
+  for move in result.moves { lines.add("\n{move}") }
+  lines
 }
