@@ -10,7 +10,7 @@ import time
 import type_parts { Array, Optional, Refused, Rule, Unmet }
 
 part parts/truncation, parts/collapses, parts/marks, parts/walk, parts/collections, parts/keyed
-part parts/placing, parts/spreading
+part parts/bounds, parts/placing, parts/spreading
 
 pub data Report<T> { truncated: T, collapses: List<Collapse> }
 pub data Spread<T> { spread: T, moves: List<Move> }
@@ -54,11 +54,13 @@ pub fn check<T: Config>(config: T, width: Width) -> Report<T> fails BrokenRule {
   Report { truncated, collapses: find_collapses(find_fields(config), width) }
 }
 
-// Returns the configuration with each distinct priority on a level of its own, in the same order
-// and as near as can be to where truncation would put it, and the values that had to move.
-pub fn spread<T: Config>(config: T, width: Width) -> Spread<T> fails TooMany | BrokenBySpread {
+// Returns the configuration with each distinct priority on a level of its own, in the same order,
+// within its bounds and as near as can be to where truncation would put it. It also returns the
+// values that had to move.
+pub fn spread<T: Config>(config: T, width: Width) -> Spread<T>
+    fails TooMany | Crowded | BrokenBySpread {
   priorities = distinct_priorities(find_fields(config))
-  by_value = level_table(priorities, place(priorities, width))
+  by_value = level_table(priorities, place(priorities, find_bounds(config), width))
   rewritten = config.rewritten("", false, :placed(by_value)) catch broken {
     fail BrokenBySpread { path: broken.path, rule: broken.rule }
   }

@@ -16,9 +16,11 @@ DistinctPriority is Shown {
 }
 
 Collapse is Shown {
-  fn text(self) -> Text {
-    "{@priorities.map(priority => "{priority}").join(" and ")} collapse into 0x{@level.hex(2)}"
-  }
+  fn text(self) -> Text { "{listed(@priorities)} collapse into 0x{@level.hex(2)}" }
+}
+
+fn listed(priorities: [DistinctPriority]) -> Text {
+  priorities.map(priority => "{priority}").join(" and ")
 }
 
 // Returns the groups of distinct priorities that land on one level, from the lowest level up.

@@ -18,6 +18,11 @@ pub Optional<T: Config> is Config {
     if self is some(value) { value.collect(path, is_marked, edit found) }
   }
 
+  // A record's `where wake == 0x10` is a bound on what an optional holds.
+  fn narrow(self, is_marked: Bool, bounds: Bounds, edit by_value: [Bounds; 256]) {
+    if self is some(value) { value.narrow(is_marked, bounds, edit by_value) }
+  }
+
   fn rewritten(self, path: Str, is_marked: Bool, levels: Levels) -> Self fails BrokenRule {
     if self is some(value) { some(value.rewritten(path, is_marked, levels)) } else { none }
   }
@@ -34,6 +39,10 @@ pub List<T: Config> is Config {
 
   fn collect(self, path: Str, is_marked: Bool, edit found: List<Field>) {
     collect_items(self, path, is_marked, edit found)
+  }
+
+  fn narrow(self, is_marked: Bool, _bounds: Bounds, edit by_value: [Bounds; 256]) {
+    narrow_items(self, is_marked, edit by_value)
   }
 
   fn rewritten(self, path: Str, is_marked: Bool, levels: Levels) -> Self fails BrokenRule {
@@ -54,6 +63,10 @@ pub Array<T: Config, n> is Config {
 
   fn collect(self, path: Str, is_marked: Bool, edit found: List<Field>) {
     collect_items(self, path, is_marked, edit found)
+  }
+
+  fn narrow(self, is_marked: Bool, _bounds: Bounds, edit by_value: [Bounds; 256]) {
+    narrow_items(self, is_marked, edit by_value)
   }
 
   fn rewritten(self, path: Str, is_marked: Bool, levels: Levels) -> Self fails BrokenRule {
@@ -92,6 +105,10 @@ fn collect_items<T: Config>(items: [T], path: Str, is_marked: Bool, edit found: 
   claim values_of(found) == values_of(old found) + values_in_items(items, is_marked)
 
   for at, item in items { item.collect("{path}[{at}]", is_marked, edit found) }
+}
+
+fn narrow_items<T: Config>(items: [T], is_marked: Bool, edit by_value: [Bounds; 256]) {
+  for item in items { item.narrow(is_marked, unbounded, edit by_value) }
 }
 
 // Writes the rewritten items to `out`.

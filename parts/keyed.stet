@@ -16,6 +16,10 @@ pub Set<K: Config + Key + Owned> is Config {
     collect_items(@keys(), path, is_marked, edit found)
   }
 
+  fn narrow(self, is_marked: Bool, _bounds: Bounds, edit by_value: [Bounds; 256]) {
+    narrow_items(@keys(), is_marked, edit by_value)
+  }
+
   fn rewritten(self, path: Str, is_marked: Bool, levels: Levels) -> Self fails BrokenRule {
     proof maps_go_by_entries()
     set = Set.of(@keys().rewritten(path, is_marked, levels))
@@ -39,6 +43,11 @@ pub Map<K: Config + Key + Shown + Owned, V: Config + Owned> is Config {
   fn collect(self, path: Str, is_marked: Bool, edit found: List<Field>) {
     collect_items(@keys(), joined(path, "keys"), false, edit found)
     collect_values(self, path, is_marked, edit found)
+  }
+
+  fn narrow(self, is_marked: Bool, _bounds: Bounds, edit by_value: [Bounds; 256]) {
+    narrow_items(@keys(), false, edit by_value)
+    narrow_items(@values(), is_marked, edit by_value)
   }
 
   fn rewritten(self, path: Str, is_marked: Bool, levels: Levels) -> Self fails BrokenRule {

@@ -8,7 +8,11 @@ pub data Move { value: u8, paths: List<Text>, level: u8 }
 // There are more distinct priorities than levels. `narrowest` is the least width with a placing.
 pub data TooMany { width: Width, count: Int, narrowest: Width }
 
-// The placing that was chosen breaks a rule. `path` and `rule` are as in a `BrokenRule`.
+// There are levels enough, but the bounds allow no placing. `priorities` is the shortest run of
+// neighbors that has none even by itself. `narrowest` is for the whole configuration.
+pub data Crowded { width: Width, priorities: List<DistinctPriority>, narrowest: Width }
+
+// The placing that was chosen breaks a rule that isn't a bound. Its fields are as a BrokenRule's.
 pub data BrokenBySpread { path: Text, rule: Text }
 
 Move is Shown {
@@ -23,6 +27,10 @@ TooMany is Shown {
   }
 }
 
+Crowded is Shown {
+  fn text(self) -> Text { no_room_line(@width, listed(@priorities), @narrowest) }
+}
+
 BrokenBySpread is Shown {
   fn text(self) -> Text { broken_rule_line("spread", @path, @rule) }
 }
@@ -32,13 +40,16 @@ fn no_room_line(width: Width, what: Str, narrowest: Width) -> Text {
 }
 
 // Returns a level for each of the priorities, or says why there's no room for them.
-fn place(priorities: [DistinctPriority], width: Width) -> List<u8> fails TooMany {
-  values = priorities.map(priority => priority.value)
-  if best_placing(values, width) is some(levels) { return levels }
+fn place(priorities: [DistinctPriority], bounds: [Bounds; 256], width: Width) -> List<u8>
+    fails TooMany | Crowded {
+  demands =
+    priorities.map(priority => Demand { value: priority.value, bounds: bounds[priority.value] })
+  if best_placing(demands, width) is some(levels) { return levels }
 
-  var narrowest = width
-  while count_levels(narrowest) < values.size { narrowest += 1 }
-  fail TooMany { width, count: values.size, narrowest }
+  narrowest = narrowest_width(demands)
+  if demands.size > count_levels(width) { fail TooMany { width, count: demands.size, narrowest } }
+  (start, end) = shortest_crowded_run(demands, width)
+  fail Crowded { width, priorities: priorities[start..end], narrowest }
 }
 
 // Gives each of the priorities its level. No field holds any other value.

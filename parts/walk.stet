@@ -29,6 +29,10 @@ pub trait Config: Copy reads, builds {
   internal collect(self, path: Str, is_marked: Bool, edit found: List<Field>)
     claim values_of(found) == values_of(old found) + @priority_values(is_marked)
 
+  // Narrows each priority's entry in `by_value` to its field's bounds. `bounds` has the ones that
+  // the rules around this value put on it.
+  internal narrow(self, is_marked: Bool, bounds: Bounds, edit by_value: [Bounds; 256])
+
   internal rewritten(self, path: Str, is_marked: Bool, levels: Levels) -> Self fails BrokenRule
     from self
     claim if succeeds {
@@ -143,6 +147,10 @@ pub u8 is Config {
     if is_marked { found.push(Field { path, value: self }) }
   }
 
+  fn narrow(self, is_marked: Bool, bounds: Bounds, edit by_value: [Bounds; 256]) {
+    if is_marked { by_value[self] = by_value[self].within(bounds) }
+  }
+
   fn rewritten(self, _path: Str, is_marked: Bool, levels: Levels) -> u8 {
     if is_marked { level_of(self, levels) } else { self }
   }
@@ -156,6 +164,8 @@ every Opaque is Config {
   }
 
   fn collect(self, _path: Str, _is_marked: Bool, edit _found: List<Field>) {}
+
+  fn narrow(self, _is_marked: Bool, _bounds: Bounds, edit _by_value: [Bounds; 256]) {}
 
   fn rewritten(self, _path: Str, _is_marked: Bool, _levels: Levels) -> Self { self }
 }
@@ -186,6 +196,12 @@ every wrapper of Config is Config {
   fn collect(self, path: Str, is_marked: Bool, edit found: List<Field>) {
     for part in Self {
       self[part].collect(path, is_marked or has_mark<Self>, edit found)
+    }
+  }
+
+  fn narrow(self, is_marked: Bool, bounds: Bounds, edit by_value: [Bounds; 256]) {
+    for part in Self {
+      self[part].narrow(is_marked or has_mark<Self>, bounds.within(own_bounds<Self>), edit by_value)
     }
   }
 
@@ -224,6 +240,16 @@ every record of Config is Config {
         part_path(path, part.name, part.index),
         marked_fields<Self>[part.index],
         edit found,
+      )
+    }
+  }
+
+  fn narrow(self, _is_marked: Bool, _bounds: Bounds, edit by_value: [Bounds; 256]) {
+    for part in Self {
+      self[part].narrow(
+        marked_fields<Self>[part.index],
+        field_bounds<Self>[part.index],
+        edit by_value,
       )
     }
   }
@@ -274,6 +300,12 @@ every variant of Config is Config {
           edit found,
         )
       }
+    }
+  }
+
+  fn narrow(self, _is_marked: Bool, _bounds: Bounds, edit by_value: [Bounds; 256]) {
+    match self {
+      for case(held) => for part in case { held[part].narrow(false, unbounded, edit by_value) }
     }
   }
 
