@@ -1,6 +1,6 @@
 // Compares the walk with a model that's written by hand for one type.
 
-import priorities { Field, Priority, Width, check, find_collapses, find_fields }
+import priorities { Field, Priority, Width, check, find_collapses, find_fields, spread }
 
 data Task { name: Text, stack_words: u8, priority: Priority }
 type Mode = polled | dma(channel: u8, priority: Priority)
@@ -40,4 +40,20 @@ test "a controller is checked as the model says" (controller: Controller, width:
   expect find_fields(controller) == fields
   expect report.truncated == expected
   expect report.collapses == find_collapses(fields, width)
+}
+
+test "a spread changes each priority as its moves say, and nothing else" (
+  controller: Controller,
+  width: Width,
+) {
+  result = spread(controller, width) catch priorities.TooMany(too_many) {
+    expect too_many.count == Set.of(find_fields(controller).map(field => field.value)).size
+    expect too_many.count > 1 << width
+    return
+  }
+
+  expect result.spread == rewritten(controller, (path, value) => {
+    move = result.moves.first_where(move => move.value == value and move.paths.has(path))
+    move?.level else u8(Int(value) - Int(value) % (256 >> width))
+  })
 }
