@@ -6,9 +6,9 @@ part of priorities
 // from the lowest value up.
 data Demand { value: u8, bounds: Bounds }
 
-// A level for each of some demands. `distance` adds up how far they are from where
-// truncation would put them. Levels are evenly spaced, so it's in proportion to their steps.
-data Placing { levels: List<u8>, distance: Int }
+// A level for each of some demands. `distance` adds up how far they are from where truncation would
+// put them. Levels are evenly spaced, so it's in proportion to their steps.
+data Placing { levels: List<u8>, distance: Int } where distance <= 0xff * levels.size
 
 fn count_levels(width: Width) -> Int { 1 << width }
 
@@ -22,42 +22,118 @@ fn Demand.distance_to(self, level: u8, width: Width) -> Int {
 
 // Returns the levels of the placing with the fewest steps, or none if there's no placing.
 fn best_placing(demands: [Demand], width: Width) -> List<u8>? {
+  claim if result is some(levels) { is_best(levels, demands, 0, width) }
+  claim if result is none { has_no_placing(demands, 0, width) }
+
   // best[at] is the best placing of demands[at..] on the levels that have been tried.
   var best = List<Placing?>.filled(demands.size, none)
   best.push(Placing { levels: [], distance: 0 })
-  for byte in reverse 0..256 {
-    level = u8(byte)
-    for at, demand in demands {
-      if not demand.allows(level, width) { continue }
-      rest = best[at + 1] else continue
-      distance = demand.distance_to(level, width) + rest.distance
+  for level in reverse 0..256 {
+    invariant best.size == demands.size + 1
+    invariant every i in 0..=demands.size { is_answer(best[i], demands[i..], level, width) }
 
-      // Higher levels were tried first, so they win a tie.
-      if best[at] is some(higher) and higher.distance <= distance { continue }
-      best[at] = Placing { levels: [level].list() + rest.levels, distance }
+    for at in 0..demands.size {
+      invariant best.size == demands.size + 1
+      invariant every i in 0..at { is_answer(best[i], demands[i..], level, width) }
+      invariant every i in at..=demands.size { is_answer(best[i], demands[i..], level + 1, width) }
+
+      prove demands[at..][1..] == demands[at + 1..]
+      try_level(edit best[at], best[at + 1], demands[at..], u8(level), width)
     }
   }
 
   best[0]?.levels
 }
 
+// Gives the first demand this level, if that beats the best placing on higher levels. `rest` is the
+// best placing of the others on higher levels.
+fn try_level(edit best: Placing?, rest: Placing?, demands: [Demand], level: u8, width: Width) {
+  require demands.size > 0
+  claim if is_answer(old best, demands, level + 1, width)
+      and is_answer(rest, demands[1..], level + 1, width) {
+    is_answer(best, demands, level, width)
+  }
+
+  proof placings_by_first_level(demands, level, width)
+  if not demands[0].allows(level, width) { return }
+  others = rest else return
+  distance = demands[0].distance_to(level, width) + others.distance
+
+  // A tie goes to the higher level.
+  if best is some(higher) and higher.distance <= distance { return }
+  levels = [level].list() + others.levels
+  prove levels[0] == level and levels[1..] == others.levels
+  best = Placing { levels, distance }
+}
+
+// A placing from `level` up either leaves that level free, or gives it to the first demand.
+proof fn placings_by_first_level(demands: [Demand], level: u8, width: Width) {
+  require demands.size > 0
+  claim every levels: [u8] {
+    is_placing(levels, demands, level, width)
+      == (is_placing(levels, demands, level + 1, width)
+        or (levels.size > 0
+          and levels[0] == level
+          and demands[0].allows(level, width)
+          and is_placing(levels[1..], demands[1..], level + 1, width)))
+  }
+}
+
 // Returns how many of the demands, from the first on, have a placing by themselves.
 fn count_placeable(demands: [Demand], width: Width) -> Int {
+  claim 0 <= result <= demands.size
+  claim not has_no_placing(demands[..result], 0, width)
+  claim every size in result + 1..=demands.size { has_no_placing(demands[..size], 0, width) }
+
   // Giving each the lowest level that it can have leaves the most room for the rest.
   var placed = 0
+  spec var lowest: [u8] = []
   for level in 0..256 {
-    if placed < demands.size and demands[placed].allows(u8(level), width) { placed += 1 }
+    invariant 0 <= placed <= demands.size
+    invariant is_placing(lowest, demands[..placed], 0, width)
+    invariant every given in lowest { given < level }
+    invariant every size in placed + 1..=demands.size {
+      every other: [u8] {
+        if is_placing(other, demands[..size], 0, width) { other[placed] >= level }
+      }
+    }
+
+    if placed < demands.size and demands[placed].allows(u8(level), width) {
+      spec lowest = lowest + [u8(level)]
+      placed += 1
+    }
   }
 
   placed
 }
 
-// Returns the start and end of the shortest run that has no placing, the lowest if several tie. The
-// demands as a whole have to have none.
+// Returns the start and end of the shortest run that has no placing, the lowest if several tie.
 fn shortest_crowded_run(demands: [Demand], width: Width) -> (Int, Int) {
+  claim 0 <= result.0 <= result.1 <= demands.size
+  claim if has_no_placing(demands, 0, width) {
+    has_no_placing(demands[result.0..result.1], 0, width)
+  }
+
+  claim every first in 0..demands.size {
+    is_no_shorter_run(demands, first, result.0, result.1, width)
+  }
+
   var start = 0, end = demands.size
   for first in 0..demands.size {
+    invariant 0 <= start <= end <= demands.size and start <= first
+    invariant if has_no_placing(demands, 0, width) { has_no_placing(demands[start..end], 0, width) }
+    invariant every earlier in 0..first { is_no_shorter_run(demands, earlier, start, end, width) }
+
     last = first + count_placeable(demands[first..], width)
+    prove every stop in first..=last { not has_no_placing(demands[first..stop], 0, width) } by {
+      a_shorter_run_has_a_placing(demands[first..][..last - first], stop - first, width)
+      prove demands[first..][..last - first][..stop - first] == demands[first..stop]
+    }
+
+    prove if last < demands.size {
+      demands[first..][..last + 1 - first] == demands[first..last + 1]
+    }
+
     if last < demands.size and last + 1 - first < end - start {
       start = first
       end = last + 1
@@ -67,10 +143,87 @@ fn shortest_crowded_run(demands: [Demand], width: Width) -> (Int, Int) {
   (start, end)
 }
 
+proof fn a_shorter_run_has_a_placing(demands: [Demand], size: Int, width: Width) {
+  require 0 <= size <= demands.size, not has_no_placing(demands, 0, width)
+  claim not has_no_placing(demands[..size], 0, width)
+
+  prove every levels: [u8] {
+    if is_placing(levels, demands, 0, width) {
+      is_placing(levels[..size], demands[..size], 0, width)
+    }
+  }
+}
+
 fn narrowest_width(demands: [Demand]) -> Width {
+  claim not has_no_placing(demands, 0, result)
+  claim every narrower in 0..result { has_no_placing(demands, 0, narrower) }
+
   for width in 0..=8 {
     if count_placeable(demands, width) == demands.size { return width }
   }
 
   panic("at eight bits, each priority can stay as it was written")
+}
+
+// Whether the levels rise from `floor` or above, and each is one that its demand allows.
+spec fn is_placing(levels: [u8], demands: [Demand], floor: Int, width: Width) -> Bool {
+  levels.size == demands.size and every i, level in levels {
+    truncate(level, width) == level
+      and floor <= level
+      and demands[i].bounds.low <= level <= demands[i].bounds.high
+      and every j in 0..i { levels[j] < level }
+  }
+}
+
+spec fn has_no_placing(demands: [Demand], floor: Int, width: Width) -> Bool {
+  every levels: [u8] { not is_placing(levels, demands, floor, width) }
+}
+
+spec fn is_best(levels: [u8], demands: [Demand], floor: Int, width: Width) -> Bool {
+  is_placing(levels, demands, floor, width) and every other: [u8] {
+    if is_placing(other, demands, floor, width) { is_as_good(levels, other, demands, width) }
+  }
+}
+
+spec fn is_as_good(levels: [u8], other: [u8], demands: [Demand], width: Width) -> Bool {
+  own = total_distance(levels, demands, width)
+  others = total_distance(other, demands, width)
+  own < others or (own == others and wins_a_tie(levels, other))
+}
+
+spec fn total_distance(levels: [u8], demands: [Demand], width: Width) -> Int {
+  if levels.is_empty() or demands.is_empty() { return 0 }
+  truncated = Int(truncate(demands[0].value, width))
+  max(levels[0] - truncated, truncated - levels[0])
+    + total_distance(levels[1..], demands[1..], width)
+}
+
+// Whether `levels` is the higher at the first difference, if there is one.
+spec fn wins_a_tie(levels: [u8], other: [u8]) -> Bool {
+  if levels.is_empty() or other.is_empty() { return true }
+  levels[0] > other[0] or (levels[0] == other[0] and wins_a_tie(levels[1..], other[1..]))
+}
+
+// Whether each run from `first` that has no placing is longer than start..end, or as long and no
+// lower.
+spec fn is_no_shorter_run(
+  demands: [Demand],
+  first: Int,
+  start: Int,
+  end: Int,
+  width: Width,
+) -> Bool {
+  require 0 <= first
+
+  every stop in first..=demands.size {
+    if has_no_placing(demands[first..stop], 0, width) {
+      stop - first > end - start or (stop - first == end - start and first >= start)
+    }
+  }
+}
+
+spec fn is_answer(best: Placing?, demands: [Demand], floor: Int, width: Width) -> Bool {
+  placing = best else return has_no_placing(demands, floor, width)
+  is_best(placing.levels, demands, floor, width)
+    and placing.distance == total_distance(placing.levels, demands, width)
 }
