@@ -1,6 +1,7 @@
 #!/bin/sh
-# Adds the package to a new program, and runs a million priorities through a check that succeeds and
-# one that fails. Adding a package checks its guards for any types, which its own build doesn't.
+# Adds the package to a new program, and runs a million priorities through a check and a spread
+# that succeed, and ones that fail. Adding a package checks its guards for any types, which its own
+# build doesn't.
 set -e
 package=$PWD
 app=$(mktemp -d)
@@ -25,9 +26,23 @@ fn main() {
     listed = broken.collapses.sum(group => group.priorities.sum(priority => priority.paths.size))
     Console.print("{broken.path} {listed} {"{broken}".lines().size}")
   }
+
+  // All 256 values are in use, so they only fit in eight bits.
+  full = Controller { tasks, vectors: Map(), reserved }
+  Console.print("{priorities.spread(full, 8).moves.size}")
+  _ = priorities.spread(full, 7) catch failure { Console.print("{failure}") }
+
+  // These take every level of seven bits, and all but the lowest have to move.
+  packed = List.filled_by(1_000_000, i => Task { stack_words: 1, priority: u8(i % 128) })
+  result = priorities.spread(Controller { tasks: packed, vectors: Map(), reserved }, 7)
+  moved = result.moves.sum(move => move.paths.size)
+  Console.print("{result.moves.size} {moved} {result.spread.tasks[127].priority}")
 }
 END
 stet add "$package" acme/priorities
 stet build
 test "$(tmp/main)" = "16 1000000 240
-reserved 1000002 17"
+reserved 1000002 17
+0
+a width of 7 has no room for 256 distinct priorities; the narrowest that has is 8
+127 992189 254"
