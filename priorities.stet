@@ -39,7 +39,7 @@ pub fn check<T: Config>(config: T, width: Width) -> Report<T> fails BrokenRule {
   }
 
   claim if all_fit(config.priority_values(false), width) {
-    succeeds and identical(result.truncated, config)
+    succeeds and identical(result.truncated, config) and result.collapses.is_empty()
   }
 
   claim if width == 8 {
@@ -59,13 +59,36 @@ pub fn check<T: Config>(config: T, width: Width) -> Report<T> fails BrokenRule {
 // values that had to move.
 pub fn spread<T: Config>(config: T, width: Width) -> Spread<T>
     fails TooMany | Crowded | BrokenBySpread {
-  priorities = distinct_priorities(find_fields(config))
-  by_value = level_table(priorities, place(priorities, find_bounds(config), width))
+  spec before = config.priority_values(false)
+
+  claim if succeeds {
+    is_spread(before, result.spread.priority_values(false), width)
+  }
+
+  claim if succeeds {
+    result.spread.priority_values(false) == before.map(value => moved(value, result.moves, width))
+  }
+
+  claim if succeeds {
+    any levels: Levels { config.rewrites_to(result.spread, false, levels) }
+  }
+
+  // If some record of type T has the priorities spread out, there's room.
+  claim every after: T {
+    every levels: Levels {
+      if config.rewrites_to(after, false, levels)
+          and is_spread(before, levels_of(before, levels), width) {
+        succeeds or fails BrokenBySpread
+      }
+    }
+  }
+
+  (by_value, moves) = place_fields(find_fields(config), find_bounds(config), width)
   rewritten = config.rewritten("", false, :placed(by_value)) catch broken {
     fail BrokenBySpread { path: broken.path, rule: broken.rule }
   }
 
-  Spread { spread: rewritten, moves: find_moves(priorities, by_value, width) }
+  Spread { spread: rewritten, moves }
 }
 
 // Returns every priority field in a configuration, in the order of their declarations.

@@ -4,8 +4,9 @@
 must be proved
 
 import ./priorities {
-  BrokenRule, Collapse, Config, Field, Priority, Report, Width, are_grouped, check, find_fields,
-  lose_order, truncate,
+  BrokenBySpread, Crowded, Levels, Spread, TooMany, is_spread, level_of, moved, spread, BrokenRule,
+  Collapse, Config, Field, Priority, Report, Width, are_grouped, check, find_fields, lose_order,
+  truncate,
 }
 
 pub proof fn order_is_never_reversed(lower: u8, higher: u8, width: Width) {
@@ -130,89 +131,89 @@ proof fn walk_sees_the_marked_fields(controller: Controller) {
 }
 
 pub fn nothing_else_is_changed(before: Controller, width: Width) -> Controller fails BrokenRule {
-  claim if succeeds { is_truncated(before, result, width) }
+  claim if succeeds { is_rewritten(before, result, :truncated(width)) }
 
   after = check(before, width).truncated
-  proof walk_means_the_same(before, after, width)
+  proof walk_means_the_same(before, after, :truncated(width))
   after
 }
 
 // `after` is a Controller, so it keeps every rule. The check fails only if there's no such record.
 pub fn only_a_broken_rule_fails(before: Controller, after: Controller, width: Width) -> Controller
     fails BrokenRule {
-  claim if is_truncated(before, after, width) { succeeds and identical(result, after) }
+  claim if is_rewritten(before, after, :truncated(width)) { succeeds and identical(result, after) }
 
-  proof walk_means_the_same(before, after, width)
+  proof walk_means_the_same(before, after, :truncated(width))
   check(before, width).truncated
 }
 
-proof fn walk_means_the_same(before: Controller, after: Controller, width: Width) {
-  claim Config.truncates_to(before, after, false, width) == is_truncated(before, after, width)
+proof fn walk_means_the_same(before: Controller, after: Controller, levels: Levels) {
+  claim Config.rewrites_to(before, after, false, levels) == is_rewritten(before, after, levels)
 }
 
 // Says what every part of `after` is. It's written out by hand too.
-spec fn is_truncated(before: Controller, after: Controller, width: Width) -> Bool {
+spec fn is_rewritten(before: Controller, after: Controller, levels: Levels) -> Bool {
   after.name == before.name
-    and after.tick == truncate(before.tick, width)
-    and is_uart_truncated(before.uart, after.uart, width)
-    and after.watchdog == before.watchdog.map(level => truncate(level, width))
-    and is_mode_truncated(before.mode, after.mode, width)
-    and is_wrapped_truncated(before.wrapped, after.wrapped, width)
-    and are_lists_truncated(before.lists, after.lists, width)
-    and is_keyed_truncated(before.keyed, after.keyed, width)
+    and after.tick == level_of(before.tick, levels)
+    and is_uart_rewritten(before.uart, after.uart, levels)
+    and after.watchdog == before.watchdog.map(level => level_of(level, levels))
+    and is_mode_rewritten(before.mode, after.mode, levels)
+    and is_wrapped_rewritten(before.wrapped, after.wrapped, levels)
+    and are_lists_rewritten(before.lists, after.lists, levels)
+    and is_keyed_rewritten(before.keyed, after.keyed, levels)
 }
 
-spec fn are_truncated(before: [u8], after: [u8], width: Width) -> Bool {
-  after.size == before.size and every i, level in before { after[i] == truncate(level, width) }
+spec fn are_rewritten(before: [u8], after: [u8], levels: Levels) -> Bool {
+  after.size == before.size and every i, level in before { after[i] == level_of(level, levels) }
 }
 
-spec fn is_uart_truncated(before: Uart, after: Uart, width: Width) -> Bool {
+spec fn is_uart_rewritten(before: Uart, after: Uart, levels: Levels) -> Bool {
   after.baud == before.baud
-    and after.level == truncate(before.level, width)
+    and after.level == level_of(before.level, levels)
     and after.stop_bits == before.stop_bits
 }
 
-spec fn are_tasks_truncated(before: [Task], after: [Task], width: Width) -> Bool {
+spec fn are_tasks_rewritten(before: [Task], after: [Task], levels: Levels) -> Bool {
   after.size == before.size and every i, task in before {
     after[i].stack_words == task.stack_words
-      and after[i].level == truncate(task.level, width)
-      and after[i].boost == truncate(task.boost, width)
+      and after[i].level == level_of(task.level, levels)
+      and after[i].boost == level_of(task.boost, levels)
   }
 }
 
-spec fn is_mode_truncated(before: Mode, after: Mode, width: Width) -> Bool {
+spec fn is_mode_rewritten(before: Mode, after: Mode, levels: Levels) -> Bool {
   match before {
     :polled => after is :polled
     :dma(channel, priority) =>
-      after is :dma(kept, level) and kept == channel and level == truncate(priority, width)
+      after is :dma(kept, level) and kept == channel and level == level_of(priority, levels)
   }
 }
 
-spec fn is_wrapped_truncated(before: Wrapped, after: Wrapped, width: Width) -> Bool {
+spec fn is_wrapped_rewritten(before: Wrapped, after: Wrapped, levels: Levels) -> Bool {
   after.pair.0 == before.pair.0
-    and are_truncated(marked_in_wrapped(before), marked_in_wrapped(after), width)
+    and are_rewritten(marked_in_wrapped(before), marked_in_wrapped(after), levels)
 }
 
-spec fn are_lists_truncated(before: Lists, after: Lists, width: Width) -> Bool {
-  are_tasks_truncated(before.tasks, after.tasks, width)
-    and are_truncated(before.vectors, after.vectors, width)
-    and are_truncated(before.channels, after.channels, width)
-    and are_truncated(before.edges, after.edges, width)
+spec fn are_lists_rewritten(before: Lists, after: Lists, levels: Levels) -> Bool {
+  are_tasks_rewritten(before.tasks, after.tasks, levels)
+    and are_rewritten(before.vectors, after.vectors, levels)
+    and are_rewritten(before.channels, after.channels, levels)
+    and are_rewritten(before.edges, after.edges, levels)
     and after.serial == before.serial
     and after.slots.size == before.slots.size
     and every i, slot in before.slots {
-      are_truncated(marked_in_slot(slot), marked_in_slot(after.slots[i]), width)
+      are_rewritten(marked_in_slot(slot), marked_in_slot(after.slots[i]), levels)
     }
 }
 
-spec fn is_keyed_truncated(before: Keyed, after: Keyed, width: Width) -> Bool {
-  are_truncated(before.reserved.keys(), after.reserved.keys(), width)
+spec fn is_keyed_rewritten(before: Keyed, after: Keyed, levels: Levels) -> Bool {
+  are_rewritten(before.reserved.keys(), after.reserved.keys(), levels)
     and after.lines.keys() == before.lines.keys()
-    and are_truncated(before.lines.values(), after.lines.values(), width)
-    and are_truncated(before.owners.keys(), after.owners.keys(), width)
+    and are_rewritten(before.lines.values(), after.lines.values(), levels)
+    and are_rewritten(before.owners.keys(), after.owners.keys(), levels)
     and after.owners.values() == before.owners.values()
     and after.workers.keys() == before.workers.keys()
-    and are_tasks_truncated(before.workers.values(), after.workers.values(), width)
+    and are_tasks_rewritten(before.workers.values(), after.workers.values(), levels)
     and after.pins.keys() == before.pins.keys()
 }
 
@@ -283,7 +284,8 @@ proof fn groups_cover_the_lost_order(
   collapses: [Collapse],
   width: Width,
 ) {
-  require before == fields.map(field => field.value), are_truncated(before, after, width)
+  require before == fields.map(field => field.value),
+    are_rewritten(before, after, :truncated(width))
   require every a in fields {
     every b in fields { are_grouped(collapses, a, b) == lose_order(a, b, width) }
   }
@@ -315,4 +317,89 @@ pub fn a_link_fails_just_when_it_breaks(link: Link, width: Width) -> Link fails 
   }
 
   check(link, width).truncated
+}
+
+// Lower stays lower, equal stays equal, and each priority is where the moves say.
+pub fn spreading_keeps_every_order(before: Controller, width: Width) -> Spread<Controller>
+    fails TooMany | Crowded | BrokenBySpread {
+  claim if succeeds {
+    compare_alike(marked_values(before), marked_values(result.spread))
+  }
+
+  claim if succeeds {
+    marked_values(result.spread)
+      == marked_values(before).map(value => moved(value, result.moves, width))
+  }
+
+  done = spread(before, width)
+  proof walk_sees_the_marked_fields(before)
+  proof walk_sees_the_marked_fields(done.spread)
+  done
+}
+
+spec fn compare_alike(before: [u8], after: [u8]) -> Bool {
+  after.size == before.size and every i, a in before {
+    every j, b in before {
+      (if a < b { after[i] < after[j] }) and (if a == b { after[i] == after[j] })
+    }
+  }
+}
+
+// The harm that spreading is for: the chip loses an order after all.
+pub fn a_spread_passes_the_check(
+  before: Controller,
+  width: Width,
+) -> (Controller, Report<Controller>) fails TooMany | Crowded | BrokenBySpread | BrokenRule {
+  claim never fails BrokenRule
+  claim if succeeds {
+    identical(result.1.truncated, result.0) and result.1.collapses.is_empty()
+  }
+
+  after = spread(before, width).spread
+  (after, check(after, width))
+}
+
+pub fn spreading_changes_nothing_else(before: Controller, width: Width) -> Controller
+    fails TooMany | Crowded | BrokenBySpread {
+  claim if succeeds {
+    any levels: Levels { is_rewritten(before, result, levels) }
+  }
+
+  after = spread(before, width).spread
+  prove every levels: Levels {
+    Config.rewrites_to(before, after, false, levels) == is_rewritten(before, after, levels)
+  } by {
+    walk_means_the_same(before, after, levels)
+  }
+
+  after
+}
+
+// `after` is a Controller, so it keeps every bound. If it's spread out too, there's room.
+pub fn no_room_means_no_placing(
+  before: Controller,
+  after: Controller,
+  levels: Levels,
+  width: Width,
+) -> Controller fails TooMany | Crowded | BrokenBySpread {
+  spec placing = marked_values(before).map(value => level_of(value, levels))
+
+  claim if is_rewritten(before, after, levels)
+      and compare_alike(marked_values(before), placing)
+      and placing.all(level => truncate(level, width) == level) {
+    succeeds or fails BrokenBySpread
+  }
+
+  proof walk_sees_the_marked_fields(before)
+  proof walk_means_the_same(before, after, levels)
+  spread(before, width).spread
+}
+
+// So there's always a narrowest width for a failure to name.
+pub fn full_width_has_room(controller: Controller) -> Controller
+    fails TooMany | Crowded | BrokenBySpread {
+  claim succeeds or fails BrokenBySpread
+
+  prove is_rewritten(controller, controller, :truncated(8))
+  no_room_means_no_placing(controller, controller, :truncated(8), 8)
 }

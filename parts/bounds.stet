@@ -40,7 +40,23 @@ fn bounds_on(name: Str, rules: [Rule]) -> Bounds {
 
 // Returns, for each value, the bounds of all the fields that hold it.
 fn find_bounds<T: Config>(config: T) -> [Bounds; 256] {
+  claim every after: T {
+    every levels: Levels {
+      if config.rewrites_to(after, false, levels) { keeps_bounds(levels, result) }
+    }
+  }
+
   var by_value = [unbounded; 256]
   config.narrow(false, unbounded, edit by_value)
   by_value
+}
+
+spec fn are_within(levels: [u8], bounds: Bounds) -> Bool {
+  every level in levels { bounds.low <= level <= bounds.high }
+}
+
+spec fn keeps_bounds(levels: Levels, by_value: [Bounds; 256]) -> Bool {
+  every value: u8 {
+    by_value[value].low <= level_of(value, levels) <= by_value[value].high
+  }
 }

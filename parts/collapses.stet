@@ -33,6 +33,7 @@ pub fn find_collapses(fields: [Field], width: Width) -> List<Collapse> {
   claim every group in result { is_true_collapse(group, fields, width) }
   claim every i in 1..result.size { result[i - 1].level < result[i].level }
   claim if width == 8 { result.is_empty() }
+  claim if all_fit(values_of(fields), width) { result.is_empty() }
 
   distinct = distinct_priorities(fields)
   var collapses = List<Collapse>()
@@ -51,6 +52,11 @@ pub fn find_collapses(fields: [Field], width: Width) -> List<Collapse> {
 
     priorities = distinct.filter(priority => truncate(priority.value, width) == level)
     if priorities.size > 1 { collapses.push(Collapse { level: u8(level), priorities }) }
+  }
+
+  prove if all_fit(values_of(fields), width) { collapses.is_empty() } by {
+    levels_never_collapse(fields, width)
+    prove if collapses.size > 0 { is_true_collapse(collapses[0], fields, width) }
   }
 
   collapses
@@ -85,6 +91,34 @@ fn distinct_priorities(fields: [Field]) -> List<DistinctPriority> {
   }
 
   distinct
+}
+
+proof fn just_the_values_are_gathered(priorities: [DistinctPriority], fields: [Field]) {
+  require are_gathered_from(priorities, fields)
+  require every field in fields {
+    any priority in priorities { lists(priority, field) }
+  }
+
+  claim have_values(priorities, values_of(fields))
+}
+
+proof fn levels_never_collapse(fields: [Field], width: Width) {
+  require all_fit(values_of(fields), width)
+  claim every group: Collapse { not is_true_collapse(group, fields, width) }
+
+  prove every group: Collapse {
+    if is_true_collapse(group, fields, width) {
+      group.priorities[0].value == group.priorities[1].value
+    }
+  } by {
+    prove values_of(fields).has(group.priorities[0].value)
+    prove values_of(fields).has(group.priorities[1].value)
+  }
+}
+
+spec fn have_values(priorities: [DistinctPriority], values: [u8]) -> Bool {
+  priorities.all(priority => values.has(priority.value))
+    and values.all(value => priorities.any(priority => priority.value == value))
 }
 
 // Whether the two fields differ as they were written, and not on the chip.

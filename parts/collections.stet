@@ -108,7 +108,26 @@ fn collect_items<T: Config>(items: [T], path: Str, is_marked: Bool, edit found: 
 }
 
 fn narrow_items<T: Config>(items: [T], is_marked: Bool, edit by_value: [Bounds; 256]) {
-  for item in items { item.narrow(is_marked, unbounded, edit by_value) }
+  claim every after: [T] {
+    every levels: Levels {
+      if items_rewrite_to(items, after, is_marked, levels) and keeps_bounds(levels, old by_value) {
+        keeps_bounds(levels, by_value)
+      }
+    }
+  }
+
+  for item in items {
+    invariant every after: [T] {
+      every levels: Levels {
+        if items_rewrite_to(items, after, is_marked, levels)
+            and keeps_bounds(levels, old by_value) {
+          keeps_bounds(levels, by_value)
+        }
+      }
+    }
+
+    item.narrow(is_marked, unbounded, edit by_value)
+  }
 }
 
 // Writes the rewritten items to `out`.

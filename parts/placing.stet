@@ -6,9 +6,11 @@ part of priorities
 // from the lowest value up.
 data Demand { value: u8, bounds: Bounds }
 
-// A level for each of some demands. `distance` adds up how far they are from where truncation would
+data Slot { value: u8, level: u8 }
+
+// A slot for each of some demands. `distance` adds up how far they are from where truncation would
 // put them. Levels are evenly spaced, so it's in proportion to their steps.
-data Placing { levels: List<u8>, distance: Int } where distance <= 0xff * levels.size
+data Placing { slots: List<Slot>, distance: Int } where distance <= 0xff * slots.size
 
 fn count_levels(width: Width) -> Int { 1 << width }
 
@@ -20,14 +22,17 @@ fn Demand.distance_to(self, level: u8, width: Width) -> Int {
   (Int(level) - Int(truncate(@value, width))).abs()
 }
 
-// Returns the levels of the placing with the fewest steps, or none if there's no placing.
-fn best_placing(demands: [Demand], width: Width) -> List<u8>? {
-  claim if result is some(levels) { is_best(levels, demands, 0, width) }
+// Returns the slots of the placing with the fewest steps, or none if there's no placing.
+fn best_placing(demands: [Demand], width: Width) -> List<Slot>? {
+  claim if result is some(slots) {
+    are_for(slots, demands) and is_best(levels_in(slots), demands, 0, width)
+  }
+
   claim if result is none { has_no_placing(demands, 0, width) }
 
   // best[at] is the best placing of demands[at..] on the levels that have been tried.
   var best = List<Placing?>.filled(demands.size, none)
-  best.push(Placing { levels: [], distance: 0 })
+  best.push(Placing { slots: [], distance: 0 })
   for level in reverse 0..256 {
     invariant best.size == demands.size + 1
     invariant every i in 0..=demands.size { is_answer(best[i], demands[i..], level, width) }
@@ -42,7 +47,7 @@ fn best_placing(demands: [Demand], width: Width) -> List<u8>? {
     }
   }
 
-  best[0]?.levels
+  best[0]?.slots
 }
 
 // Gives the first demand this level, if that beats the best placing on higher levels. `rest` is the
@@ -61,9 +66,9 @@ fn try_level(edit best: Placing?, rest: Placing?, demands: [Demand], level: u8, 
 
   // A tie goes to the higher level.
   if best is some(higher) and higher.distance <= distance { return }
-  levels = [level].list() + others.levels
-  prove levels[0] == level and levels[1..] == others.levels
-  best = Placing { levels, distance }
+  slots = [Slot { value: demands[0].value, level }].list() + others.slots
+  prove levels_in(slots)[0] == level and levels_in(slots)[1..] == levels_in(others.slots)
+  best = Placing { slots, distance }
 }
 
 // A placing from `level` up either leaves that level free, or gives it to the first demand.
@@ -154,15 +159,17 @@ proof fn a_shorter_run_has_a_placing(demands: [Demand], size: Int, width: Width)
   }
 }
 
+// Eight bits always have room, since each priority as it was written is within its bounds. That's
+// `full_width_has_room` in proved.stet.
 fn narrowest_width(demands: [Demand]) -> Width {
-  claim not has_no_placing(demands, 0, result)
+  claim result == 8 or not has_no_placing(demands, 0, result)
   claim every narrower in 0..result { has_no_placing(demands, 0, narrower) }
 
-  for width in 0..=8 {
+  for width in 0..8 {
     if count_placeable(demands, width) == demands.size { return width }
   }
 
-  panic("at eight bits, each priority can stay as it was written")
+  8
 }
 
 // Whether the levels rise from `floor` or above, and each is one that its demand allows.
@@ -224,6 +231,13 @@ spec fn is_no_shorter_run(
 
 spec fn is_answer(best: Placing?, demands: [Demand], floor: Int, width: Width) -> Bool {
   placing = best else return has_no_placing(demands, floor, width)
-  is_best(placing.levels, demands, floor, width)
-    and placing.distance == total_distance(placing.levels, demands, width)
+  are_for(placing.slots, demands)
+    and is_best(levels_in(placing.slots), demands, floor, width)
+    and placing.distance == total_distance(levels_in(placing.slots), demands, width)
+}
+
+spec fn levels_in(slots: [Slot]) -> [u8] { slots.map(slot => slot.level) }
+
+spec fn are_for(slots: [Slot], demands: [Demand]) -> Bool {
+  slots.size == demands.size and every i, slot in slots { slot.value == demands[i].value }
 }

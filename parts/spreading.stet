@@ -39,12 +39,50 @@ fn no_room_line(width: Width, what: Str, narrowest: Width) -> Text {
   "a width of {width} has no room for {what}; the narrowest that has is {narrowest}"
 }
 
-// Returns a level for each of the priorities, or says why there's no room for them.
-fn place(priorities: [DistinctPriority], bounds: [Bounds; 256], width: Width) -> List<u8>
+// Returns the level for each value that the fields hold, and the moves among those.
+fn place_fields(fields: [Field], bounds: [Bounds; 256], width: Width) -> ([u8; 256], List<Move>)
     fails TooMany | Crowded {
+  spec values = values_of(fields)
+
+  claim if succeeds {
+    is_spread(values, levels_of(values, :placed(result.0)), width)
+  }
+
+  claim if succeeds {
+    every value in values { moved(value, result.1, width) == result.0[value] }
+  }
+
+  claim every levels: Levels {
+    if keeps_bounds(levels, bounds) and is_spread(values, levels_of(values, levels), width) {
+      succeeds
+    }
+  }
+
+  priorities = distinct_priorities(fields)
+  proof just_the_values_are_gathered(priorities, fields)
+  proof distinct_values_stand_for_all(priorities, values, width)
+  by_value = place(priorities, bounds, width)
+  (by_value, find_moves(priorities, by_value, width))
+}
+
+// Returns each priority's level, by its value, or says why there's no room for them.
+fn place(priorities: [DistinctPriority], bounds: [Bounds; 256], width: Width) -> [u8; 256]
+    fails TooMany | Crowded {
+  proved require are_rising(priorities)
+  claim if succeeds { spreads(:placed(result), priorities, width) }
+  claim every levels: Levels {
+    if keeps_bounds(levels, bounds) and spreads(levels, priorities, width) { succeeds }
+  }
+
   demands =
     priorities.map(priority => Demand { value: priority.value, bounds: bounds[priority.value] })
-  if best_placing(demands, width) is some(levels) { return levels }
+  if best_placing(demands, width) is some(slots) { return level_table(slots) }
+
+  prove every levels: Levels {
+    if keeps_bounds(levels, bounds) and spreads(levels, priorities, width) {
+      is_placing(priorities.map(priority => level_of(priority.value, levels)), demands, 0, width)
+    }
+  }
 
   narrowest = narrowest_width(demands)
   if demands.size > count_levels(width) { fail TooMany { width, count: demands.size, narrowest } }
@@ -52,23 +90,69 @@ fn place(priorities: [DistinctPriority], bounds: [Bounds; 256], width: Width) ->
   fail Crowded { width, priorities: priorities[start..end], narrowest }
 }
 
-// Gives each of the priorities its level. No field holds any other value.
-fn level_table(priorities: [DistinctPriority], levels: [u8]) -> [u8; 256] {
-  require levels.size == priorities.size
+// Gives each slot's value its level. No field holds any other value.
+fn level_table(slots: [Slot]) -> [u8; 256] {
+  proved require slots.all_distinct(slot => slot.value)
+  claim every slot in slots { result[slot.value] == slot.level }
 
   var by_value = [u8(0); 256]
-  for at, priority in priorities { by_value[priority.value] = levels[at] }
+  for at, slot in slots {
+    invariant every i in 0..at { by_value[slots[i].value] == slots[i].level }
+
+    by_value[slot.value] = slot.level
+  }
+
   by_value
 }
 
 fn find_moves(priorities: [DistinctPriority], by_value: [u8; 256], width: Width) -> List<Move> {
-  var moves = List<Move>()
-  for priority in priorities {
-    level = by_value[priority.value]
-    if level != truncate(priority.value, width) {
-      moves.push(Move { value: priority.value, paths: priority.paths, level })
-    }
+  claim every priority in priorities {
+    moved(priority.value, result, width) == by_value[priority.value]
   }
 
-  moves
+  priorities
+    .filter(priority => by_value[priority.value] != truncate(priority.value, width))
+    .map(priority => Move {
+      value: priority.value,
+      paths: priority.paths,
+      level: by_value[priority.value],
+    })
+}
+
+// Whether each of `after` is a level, and any two compare as they do in `before`.
+pub spec fn is_spread(before: [u8], after: [u8], width: Width) -> Bool {
+  after.size == before.size and all_fit(after, width) and every i in 0..before.size {
+    every j in 0..before.size { (after[i] < after[j]) == (before[i] < before[j]) }
+  }
+}
+
+// Where the moves say that a value goes.
+pub spec fn moved(value: u8, moves: [Move], width: Width) -> u8 {
+  if moves.find_where(move => move.value == value) is some(at) {
+    moves[at].level
+  } else {
+    truncate(value, width)
+  }
+}
+
+spec fn are_rising(priorities: [DistinctPriority]) -> Bool {
+  every i, priority in priorities {
+    every j in 0..i { priorities[j].value < priority.value }
+  }
+}
+
+spec fn spreads(levels: Levels, priorities: [DistinctPriority], width: Width) -> Bool {
+  every i, priority in priorities {
+    truncate(level_of(priority.value, levels), width) == level_of(priority.value, levels)
+      and every j in 0..i {
+        level_of(priorities[j].value, levels) < level_of(priority.value, levels)
+      }
+  }
+}
+
+proof fn distinct_values_stand_for_all(priorities: [DistinctPriority], values: [u8], width: Width) {
+  require are_rising(priorities), have_values(priorities, values)
+  claim every levels: Levels {
+    spreads(levels, priorities, width) == is_spread(values, levels_of(values, levels), width)
+  }
 }

@@ -6,6 +6,9 @@ part of priorities
 internal type Levels = truncated(Width) | placed([u8; 256])
 
 internal fn level_of(value: u8, levels: Levels) -> u8 {
+  // The walk's claims share this with its code, so it has a claim of its own.
+  claim if levels is :truncated(width) { result == truncate(value, width) }
+
   match levels {
     :truncated(width) => truncate(value, width)
     :placed(by_value) => by_value[value]
@@ -32,6 +35,16 @@ pub trait Config: Copy reads, builds {
   // Narrows each priority's entry in `by_value` to its field's bounds. `bounds` has the ones that
   // the rules around this value put on it.
   internal narrow(self, is_marked: Bool, bounds: Bounds, edit by_value: [Bounds; 256])
+    // No bound is made up: any levels that the type's own rules allow are still allowed.
+    claim every after: Self {
+      every levels: Levels {
+        if @rewrites_to(after, is_marked, levels)
+            and are_within(after.priority_values(is_marked), bounds)
+            and keeps_bounds(levels, old by_value) {
+          keeps_bounds(levels, by_value)
+        }
+      }
+    }
 
   internal rewritten(self, path: Str, is_marked: Bool, levels: Levels) -> Self fails BrokenRule
     from self
