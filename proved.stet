@@ -333,7 +333,6 @@ pub fn spreading_keeps_every_order(before: Controller, width: Width) -> Spread<C
 
   done = spread(before, width)
   proof walk_sees_the_marked_fields(before)
-  proof walk_sees_the_marked_fields(done.spread)
   done
 }
 
@@ -400,6 +399,5 @@ pub fn full_width_has_room(controller: Controller) -> Controller
     fails TooMany | Crowded | BrokenBySpread {
   claim succeeds or fails BrokenBySpread
 
-  prove is_rewritten(controller, controller, :truncated(8))
   no_room_means_no_placing(controller, controller, :truncated(8), 8)
 }

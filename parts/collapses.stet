@@ -56,7 +56,6 @@ pub fn find_collapses(fields: [Field], width: Width) -> List<Collapse> {
 
   prove if all_fit(values_of(fields), width) { collapses.is_empty() } by {
     levels_never_collapse(fields, width)
-    prove if collapses.size > 0 { is_true_collapse(collapses[0], fields, width) }
   }
 
   collapses
@@ -111,6 +110,7 @@ proof fn levels_never_collapse(fields: [Field], width: Width) {
       group.priorities[0].value == group.priorities[1].value
     }
   } by {
+    // Both are fields' values, so each is its own level, and that's the group's.
     prove values_of(fields).has(group.priorities[0].value)
     prove values_of(fields).has(group.priorities[1].value)
   }

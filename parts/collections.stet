@@ -116,18 +116,7 @@ fn narrow_items<T: Config>(items: [T], is_marked: Bool, edit by_value: [Bounds; 
     }
   }
 
-  for item in items {
-    invariant every after: [T] {
-      every levels: Levels {
-        if items_rewrite_to(items, after, is_marked, levels)
-            and keeps_bounds(levels, old by_value) {
-          keeps_bounds(levels, by_value)
-        }
-      }
-    }
-
-    item.narrow(is_marked, unbounded, edit by_value)
-  }
+  for item in items { item.narrow(is_marked, unbounded, edit by_value) }
 }
 
 // Writes the rewritten items to `out`.
@@ -153,6 +142,7 @@ fn rewrite_items<T: Config>(items: [T], edit out: [T], path: Str, is_marked: Boo
   }
 
   for at, item in items {
+    // Each item that's done is a rewriting of the original, and the only one.
     invariant every i in 0..at { items[i].rewrites_to(out[i], is_marked, levels) }
     invariant every i in 0..at { rewrites_only_to(items[i], out[i], is_marked, levels) }
     invariant values_in_items(out[..at], is_marked)

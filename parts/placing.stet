@@ -34,15 +34,14 @@ fn best_placing(demands: [Demand], width: Width) -> List<Slot>? {
   var best = List<Placing?>.filled(demands.size, none)
   best.push(Placing { slots: [], distance: 0 })
   for level in reverse 0..256 {
-    invariant best.size == demands.size + 1
     invariant every i in 0..=demands.size { is_answer(best[i], demands[i..], level, width) }
 
     for at in 0..demands.size {
-      invariant best.size == demands.size + 1
       invariant every i in 0..at { is_answer(best[i], demands[i..], level, width) }
+
+      // The later entries haven't used this level yet, so it's given to one demand at most.
       invariant every i in at..=demands.size { is_answer(best[i], demands[i..], level + 1, width) }
 
-      prove demands[at..][1..] == demands[at + 1..]
       try_level(edit best[at], best[at + 1], demands[at..], u8(level), width)
     }
   }
@@ -94,7 +93,6 @@ fn count_placeable(demands: [Demand], width: Width) -> Int {
   var placed = 0
   spec var lowest: [u8] = []
   for level in 0..256 {
-    invariant 0 <= placed <= demands.size
     invariant is_placing(lowest, demands[..placed], 0, width)
     invariant every given in lowest { given < level }
     invariant every size in placed + 1..=demands.size {
@@ -126,17 +124,13 @@ fn shortest_crowded_run(demands: [Demand], width: Width) -> (Int, Int) {
   var start = 0, end = demands.size
   for first in 0..demands.size {
     invariant 0 <= start <= end <= demands.size and start <= first
-    invariant if has_no_placing(demands, 0, width) { has_no_placing(demands[start..end], 0, width) }
+
+    // The run so far is the best of those that start earlier.
     invariant every earlier in 0..first { is_no_shorter_run(demands, earlier, start, end, width) }
 
     last = first + count_placeable(demands[first..], width)
     prove every stop in first..=last { not has_no_placing(demands[first..stop], 0, width) } by {
       a_shorter_run_has_a_placing(demands[first..][..last - first], stop - first, width)
-      prove demands[first..][..last - first][..stop - first] == demands[first..stop]
-    }
-
-    prove if last < demands.size {
-      demands[first..][..last + 1 - first] == demands[first..last + 1]
     }
 
     if last < demands.size and last + 1 - first < end - start {

@@ -60,7 +60,6 @@ fn place_fields(fields: [Field], bounds: [Bounds; 256], width: Width) -> ([u8; 2
 
   priorities = distinct_priorities(fields)
   proof just_the_values_are_gathered(priorities, fields)
-  proof distinct_values_stand_for_all(priorities, values, width)
   by_value = place(priorities, bounds, width)
   (by_value, find_moves(priorities, by_value, width))
 }
@@ -96,11 +95,7 @@ fn level_table(slots: [Slot]) -> [u8; 256] {
   claim every slot in slots { result[slot.value] == slot.level }
 
   var by_value = [u8(0); 256]
-  for at, slot in slots {
-    invariant every i in 0..at { by_value[slots[i].value] == slots[i].level }
-
-    by_value[slot.value] = slot.level
-  }
+  for slot in slots { by_value[slot.value] = slot.level }
 
   by_value
 }
@@ -147,12 +142,5 @@ spec fn spreads(levels: Levels, priorities: [DistinctPriority], width: Width) ->
       and every j in 0..i {
         level_of(priorities[j].value, levels) < level_of(priority.value, levels)
       }
-  }
-}
-
-proof fn distinct_values_stand_for_all(priorities: [DistinctPriority], values: [u8], width: Width) {
-  require are_rising(priorities), have_values(priorities, values)
-  claim every levels: Levels {
-    spreads(levels, priorities, width) == is_spread(values, levels_of(values, levels), width)
   }
 }
