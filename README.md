@@ -1,6 +1,6 @@
 # priorities
 
-A chip implements only the top few bits of each eight-bit priority, so values that differ on paper can land on one level. This Stet package walks a configuration record of your own type, truncates every priority to the chip's width, and lists the ones that collapsed together, so that you can spread them out before flashing.
+A chip implements only the top few bits of each eight-bit priority, so values that differ on paper can land on one level. This Stet package walks a configuration record of your own type, truncates every priority to the chip's width, and lists the ones that collapsed together, so that you see them before flashing. It can also spread them out for you.
 
 Add it to your program, where DIR is this folder:
 
@@ -34,6 +34,7 @@ That's demo/main.stet, and it prints:
 | Call | What it returns |
 |-|-|
 | `check(config, width)` | The `truncated` record and its `collapses`. The width is from 0 to 8 bits. |
+| `spread(config, width)` | The `spread` record, with a level for each distinct priority, and its `moves`. |
 | `find_fields(config)` | The `path` and `value` of every priority field. |
 | `find_collapses(fields, width)` | The collapses among those fields. |
 | `truncate(priority, width)` | One truncated value. |
@@ -66,6 +67,54 @@ That's demo/broken_rule.stet, and it prints:
 
 Catch the failure and print it, as that does. If it's logged, or ends `main`, Stet puts it on one line and cuts it at 1,000 bytes. To match it by a pattern, name all three fields or end with `..`, as in `BrokenRule { path, rule, .. }`.
 
+## Spreading them out
+`spread` gives each distinct priority a level of its own, so that lower stays lower and equal stays equal, and keeps each within its bounds. It takes the placing with the fewest steps in all from where truncation would put the values, counting each value once. A tie goes to the placing that's higher at the lowest value where they differ.
+
+```stet
+data Link { receive: Priority, send: Priority } where receive < send
+data Board { overcurrent: Priority where it == 0x00, pwm: Priority, uart: Link, tick: Priority }
+
+fn show(board: Board, width: Width) {
+  result = priorities.spread(board, width) catch failure {
+    Console.print("{failure}")
+    return
+  }
+
+  for move in result.moves { Console.print("{move}") }
+  Console.print("The tick's priority becomes 0x{result.spread.tick.hex(2)}.")
+}
+
+fn main() {
+  uart = Link { receive: 0x40, send: 0x48 }
+  board = Board { overcurrent: 0x00, pwm: 0x08, uart, tick: 0xff }
+  show(board, 4)
+  show(board, 2)
+}
+```
+
+That's demo/spread.stet, and it prints:
+
+    0x08 (pwm) moves to 0x10
+    0x48 (uart.send) moves to 0x50
+    The tick's priority becomes 0xf0.
+    a width of 2 has no room for 5 distinct priorities; the narrowest that has is 3
+
+A move has the `value` as it was written, the `paths` of the fields that hold it, and its `level`. Moves go from the lowest value up. A value that's only truncated, as `tick` is, isn't a move.
+
+| It fails with | When | What it has |
+|-|-|-|
+| `TooMany` | There are more distinct values than levels. | The `width`, their `count`, and the `narrowest` width that has a placing, bounds included. |
+| `Crowded` | There are levels enough, but the bounds allow no placing. | The `width`, the shortest run of neighboring `priorities` that has no placing by itself, and the `narrowest` width for the whole configuration. |
+| `BrokenBySpread` | The chosen placing breaks a rule that isn't a bound. No other is tried. | The `path` and the `rule`, picked as the check's are. |
+
+### Which rules are bounds
+A bound is a `where` condition that compares one priority with constants, such as `it > 0`, `it >= ceiling`, `0x10 <= level < 0x80`, `it > 0 and it < 0x80`, or `it == 0x00`, which pins it. It may be on the priority's type, on a type that it refines, on its field, or on the record that has the field. It needn't be the mark. A value that several fields hold is kept within the bounds of them all.
+
+Any other rule is still checked, but doesn't steer the placing. That goes for `it != 0x50`, `receive < send` and `a > 0 and b > 0`, which is two bounds if you write a comma for the `and`. It also goes for these, which Stet doesn't report to a package as ranges:
+- A comparison with a constant that comes from a function call, a record or an array. A number, arithmetic such as `5 << 4`, and a `const` that's made of those are all fine.
+- A rule that doesn't compare `it` or a field directly with a number, such as `uart.priority > 0`, `level.value > 0` or `it is 1..=9`.
+- A type's `claim`.
+
 ## Marking a priority
 A field is a priority if it's a `u8` with a rule whose message is "priority". `Priority` is such a type, and is the safest mark, since a misspelled message marks nothing.
 
@@ -94,6 +143,10 @@ For every value and width:
 - A priority that was lower than another is no higher after truncation, and truncating again changes nothing.
 - In any list of fields, two are grouped exactly when their values differ and their truncated values are equal. A group lists only those fields' paths, and there's no group at eight bits.
 
+For any distinct values, with any bounds, at every width:
+- The placing that's chosen keeps their order and their bounds, has the fewest steps, and wins any tie. None is found only if none exists.
+- The run that's picked as crowded has no placing, and is the shortest and then the lowest such run. No width under the narrowest has a placing, and the narrowest has one if eight bits do.
+
 The walk is proved for every value of one sample type, `Controller` in proved.stet, at every width. It has nested records, a tuple, a variant, an optional, lists, arrays, maps, sets, a Box, a Frozen and a distinct type. Its marks are on types, fields, collections and a record, which has two. The proofs compare the walk with a description of that type that's written by hand:
 - The values that are found are just those of the marked fields, in order.
 - If `check` succeeds, each of those is truncated in the record that it returns. Everything else is as it was, including the other fields of a list's items, a map's unmarked keys, and the order of entries.
@@ -102,6 +155,9 @@ The walk is proved for every value of one sample type, `Controller` in proved.st
 - Whether it succeeds or fails, the collapses are just those of the fields that were found.
 - `check` succeeds whenever there's a record that holds the truncated values. So it fails only if they break a rule, or make two keys equal.
 - At eight bits, `check` succeeds, the record is unchanged and nothing is flagged.
+- If `spread` succeeds, any two priorities compare as they did, each is where its move says or else truncated, and everything else is as it was.
+- Checking what `spread` returns, at that width, succeeds, changes nothing and lists no groups.
+- `spread` reports no room only if no `Controller` has the priorities on levels in the same order. So it makes up no bound, and there's always room at eight bits.
 
 For `Link`, a sample with two priorities and a rule on their order, it's also proved that a failure gives the right path and rule.
 
@@ -111,9 +167,10 @@ Your own types go through the same code, but aren't covered by those proofs. The
 - The walk of other types, such as one that holds itself, has private fields or is `Opaque`. Generated controllers are compared with a hand-written model.
 - The text of each field's path, and of what's printed. Paths are compared with a hand-written model too, and no two fields share one, even with keys that print alike.
 - Which path and rule a `BrokenRule` names, for any type but `Link`.
+- That `spread` finds every bound and passes it on, which moves it lists and in what order, which failure it gives, and what that holds. Generated lists are compared with a model that tries every placing.
 - That a mark's case doesn't matter, and that other messages aren't marks.
 - Which types are passed over, which types and marks are refused, and that those stop a build.
 
-Your types' own rules are checked at run time, as the truncated record is built. The exception is a claim that can't be run, such as one about every Int, which is left to your release's proofs.
+Your types' own rules are checked at run time, as the truncated or spread record is built. The exception is a claim that can't be run, such as one about every Int, which is left to your release's proofs.
 
-A million priorities take about 0.4 seconds and 200 MB in a List, and 1 second and 260 MB in a Map. A check that fails costs about as much as one that succeeds. For a type that holds itself, time and memory grow with the square of its depth: 1,000 levels take about 40 MB, and 4,000 take 600 MB.
+A million priorities take about 0.4 seconds and 200 MB in a List, and 1 second and 260 MB in a Map. A check that fails costs about as much as one that succeeds, and so does a spread, even with all 256 values in use. For a type that holds itself, time and memory grow with the square of its depth: 1,000 levels take about 40 MB, and 4,000 take 600 MB.

@@ -6,6 +6,7 @@ part of priorities
 // from the lowest value up.
 data Demand { value: u8, bounds: Bounds }
 
+// A value and the level that it gets.
 data Slot { value: u8, level: u8 }
 
 // A slot for each of some demands. `distance` adds up how far they are from where truncation would

@@ -1,6 +1,6 @@
 // Which rules steer a spread, and what it says when they leave no room.
 
-import priorities { Crowded, DistinctPriority, Priority, TooMany, spread }
+import priorities { BrokenBySpread, Crowded, DistinctPriority, Priority, TooMany, spread }
 import ./helpers { spread_out }
 
 data Buses {
@@ -179,4 +179,22 @@ data Computed { level: Priority where it >= worked_out + 1 }
 test "a constant that takes a call to work out isn't seen, but its rule is still kept" {
   expect spread_out(Computed { level: 0x11 }, 4)
     == "once it's spread, level breaks its rule `it >= worked_out + 1`"
+}
+
+type Matched = Priority where it is 1..=9
+data Boxed { level: Box<Priority> } where level.value > 0
+
+pub type Claimed { level: Priority }
+  claim @level > 0
+
+Claimed is priorities.Config
+
+test "nor is a pattern, a rule that reaches inside a field, or a claim" {
+  expect spread(Holder<Matched> { held: 1 }, 4) fails BrokenBySpread { rule: "it is 1..=9", .. }
+  expect spread(Boxed { level: Box<Priority>.of(1) }, 4) fails BrokenBySpread {
+    rule: "level.value > 0",
+    ..,
+  }
+
+  expect spread(Claimed { level: 1 }, 4) fails BrokenBySpread { rule: "@level > 0", .. }
 }
