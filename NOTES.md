@@ -1,7 +1,7 @@
 # Notes
 
 ## Open questions
-- **Is it enough that a bound is a rule that Stet reports as a range?** A package only learns a rule's constants if the `where` compares `it` or a field directly with integers that are known without running code. So `it >= ceiling` isn't seen as a bound if `ceiling` comes from a function call, a record or an array. Nor is `it.value > 0`, `it is 1..=9` or a type's `claim`. `spread` takes those as it does any other rule. A success is still the right placing. But it may report a broken rule where a placing exists or the values are crowded, and the run and the narrowest width of a failure leave those rules out.
+- **Should two held fields be allowed to collapse?** The ticket for `spread_around` says that holding every field gives the check's truncated record. But if the check lists a group, that record breaks rules 9 and 10, which the ticket doesn't lift. So they're kept: holding two values that truncate to one level fails with `Crowded` or `TooMany`, as holding `uart.receive` 0x50 and `uart.send` 0x58 does at four bits. Holding every field gives the check's record just when the check succeeds and lists no groups.
 
 ## Rules that must always hold
 1. A truncated priority keeps the top bits of the original, and the rest are clear.
@@ -15,6 +15,10 @@
 9. Any two priorities compare in a spread configuration just as they did as written: lower stays lower, and equal stays equal.
 10. Checking a spread configuration at that width succeeds, changes nothing and lists no groups.
 11. Spreading reports no room only when no placing exists.
+12. In any configuration that `spread_around` returns, each held field is just where truncation puts it.
+13. With no paths, `spread_around` answers just as `spread` does.
+
+Rules 8 to 11 are for `spread` and `spread_around` alike.
 
 ## Other rules
 - A group lists distinct values, each with the paths of the fields that hold it. Two fields are "grouped together" when they're under different values of one group. So with a = 0x40, b = 0x40 and c = 0x48 at four bits, a and b are each grouped with c, but not with each other.
@@ -29,11 +33,15 @@
 - A failure prints its rule's line, and then each group on a line of its own, with no newline at the end.
 - A failure's path shows a Map's key as it was written, even if that key is a priority.
 - A pattern on a failure names every field, or ends in `..`.
-- A placing gives each distinct value a level, a lower value a strictly lower one, within the bounds of every field that holds the value. `spread` takes the one with the fewest steps from truncation, counting each value once. Among ties, it takes the higher level at the lowest value where they differ.
+- A placing gives each distinct value a level, a lower value a strictly lower one, within the bounds of every field that holds the value. A held value's level is the one that it truncates to. `spread` takes the one with the fewest steps from truncation, counting each value once. Among ties, it takes the higher level at the lowest value where they differ.
 - A bound only counts where there's a priority to bound, so one on an empty list's items, an optional that's none or a variant's other case doesn't. A rule on a collection's size is never a bound.
 - `spread` fails with too many values before it asks whether they're crowded, and with either before a broken rule. A crowded run is the shortest that has no placing by itself, and the lowest of those. It may be a single value.
-- The narrowest width goes by the bounds alone, so spreading at that width may still break another rule.
+- The narrowest width goes by the bounds and the held fields alone, so spreading at that width may still break another rule. A held field is wherever that width truncates it.
 - If the chosen placing breaks a rule that isn't a bound, no other is tried. That failure picks its path and rule as a check's does, and has no groups.
+- Holding a field holds its value, so every other field that has that value stays with it.
+- A held field keeps its bounds. If truncation takes it outside them, its value is crowded by itself.
+- A path to hold has to be, byte for byte, the path of one priority in the configuration as it was written. A section, a collection, an unmarked byte or an optional that's none names no priority. The empty path names a configuration that is itself a priority.
+- The first path in the list that names no priority fails before anything else does. It's printed as it was given, with no newline added.
 - A line for `Config` that skips a field stops the build, since the truncated record would lose that field's value.
 - So does a slice, a Deque, a Heap, a stored function, or a Map whose keys don't print.
 - There's no limit on a record's depth. README.md says what depth costs.

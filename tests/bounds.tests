@@ -175,7 +175,7 @@ fn shifted(level: u8) -> u8 { level << 4 }
 const worked_out = shifted(1)
 data Computed { level: Priority where it >= worked_out + 1 }
 
-// NOTES.md has this as an open question.
+// A rule that can't be seen as a range isn't a bound. README.md lists those.
 test "a constant that takes a call to work out isn't seen, but its rule is still kept" {
   expect spread_out(Computed { level: 0x11 }, 4)
     == "once it's spread, level breaks its rule `it >= worked_out + 1`"
