@@ -10,7 +10,7 @@ import time
 import type_parts { Array, Optional, Refused, Rule, Unmet }
 
 part parts/truncation, parts/collapses, parts/marks, parts/walk, parts/collections, parts/keyed
-part parts/bounds, parts/placing, parts/spreading
+part parts/bounds, parts/holding, parts/placing, parts/spreading
 
 pub data Report<T> { truncated: T, collapses: List<Collapse> }
 pub data Spread<T> { spread: T, moves: List<Move> }
@@ -83,7 +83,23 @@ pub fn spread<T: Config>(config: T, width: Width) -> Spread<T>
     }
   }
 
-  (by_value, moves) = place_fields(find_fields(config), find_bounds(config), width)
+  spread_holding(config, width, none_held)
+}
+
+// Spreads the configuration as `spread` does, but only truncates the fields at `paths`, and has the
+// other priorities give way. A path is written as the check prints it.
+pub fn spread_around<T: Config>(config: T, width: Width, paths: [Str]) -> Spread<T>
+    fails TooMany | Crowded | BrokenBySpread {
+  from config
+
+  spread_holding(config, width, find_held(find_fields(config), paths))
+}
+
+fn spread_holding<T: Config>(config: T, width: Width, held: Held) -> Spread<T>
+    fails TooMany | Crowded | BrokenBySpread {
+  from config
+
+  (by_value, moves) = place_fields(find_fields(config), find_bounds(config), held, width)
   rewritten = config.rewritten("", false, :placed(by_value)) catch broken {
     fail BrokenBySpread { path: broken.path, rule: broken.rule }
   }

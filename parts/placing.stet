@@ -3,8 +3,9 @@
 part of priorities
 
 // A distinct priority, with the bounds of all the fields that hold it. Lists of these are in order,
-// from the lowest value up.
-data Demand { value: u8, bounds: Bounds }
+// from the lowest value up. A held one can only have the level that it truncates to, which depends
+// on the width, as its bounds don't.
+data Demand { value: u8, bounds: Bounds, is_held: Bool }
 
 // A value and the level that it gets.
 data Slot { value: u8, level: u8 }
@@ -16,7 +17,9 @@ data Placing { slots: List<Slot>, distance: Int } where distance <= 0xff * slots
 fn count_levels(width: Width) -> Int { 1 << width }
 
 fn Demand.allows(self, level: u8, width: Width) -> Bool {
-  truncate(level, width) == level and @bounds.low <= level <= @bounds.high
+  truncate(level, width) == level
+    and @bounds.low <= level <= @bounds.high
+    and (not @is_held or level == truncate(@value, width))
 }
 
 fn Demand.distance_to(self, level: u8, width: Width) -> Int {
@@ -173,6 +176,7 @@ spec fn is_placing(levels: [u8], demands: [Demand], floor: Int, width: Width) ->
     truncate(level, width) == level
       and floor <= level
       and demands[i].bounds.low <= level <= demands[i].bounds.high
+      and (if demands[i].is_held { level == truncate(demands[i].value, width) })
       and every j in 0..i { levels[j] < level }
   }
 }

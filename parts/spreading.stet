@@ -8,8 +8,9 @@ pub data Move { value: u8, paths: List<Text>, level: u8 }
 // There are more distinct priorities than levels. `narrowest` is the least width with a placing.
 pub data TooMany { width: Width, count: Int, narrowest: Width }
 
-// There are levels enough, but the bounds allow no placing. `priorities` is the shortest run of
-// neighbors that has none even by itself. `narrowest` is for the whole configuration.
+// There are levels enough, but the bounds and the held fields allow no placing. `priorities` is the
+// shortest run of neighbors that has none even by itself. `narrowest` is for the whole
+// configuration.
 pub data Crowded { width: Width, priorities: List<DistinctPriority>, narrowest: Width }
 
 // The placing that was chosen breaks a rule that isn't a bound. Its fields are as a BrokenRule's.
@@ -40,8 +41,12 @@ fn no_room_line(width: Width, what: Str, narrowest: Width) -> Text {
 }
 
 // Returns the level for each value that the fields hold, and the moves among those.
-fn place_fields(fields: [Field], bounds: [Bounds; 256], width: Width) -> ([u8; 256], List<Move>)
-    fails TooMany | Crowded {
+fn place_fields(
+  fields: [Field],
+  bounds: [Bounds; 256],
+  held: Held,
+  width: Width,
+) -> ([u8; 256], List<Move>) fails TooMany | Crowded {
   spec values = values_of(fields)
 
   claim if succeeds {
@@ -60,21 +65,29 @@ fn place_fields(fields: [Field], bounds: [Bounds; 256], width: Width) -> ([u8; 2
 
   priorities = distinct_priorities(fields)
   proof just_the_values_are_gathered(priorities, fields)
-  by_value = place(priorities, bounds, width)
+  by_value = place(priorities, bounds, held, width)
   (by_value, find_moves(priorities, by_value, width))
 }
 
 // Returns each priority's level, by its value, or says why there's no room for them.
-fn place(priorities: [DistinctPriority], bounds: [Bounds; 256], width: Width) -> [u8; 256]
-    fails TooMany | Crowded {
+fn place(
+  priorities: [DistinctPriority],
+  bounds: [Bounds; 256],
+  held: Held,
+  width: Width,
+) -> [u8; 256] fails TooMany | Crowded {
   proved require are_rising(priorities)
   claim if succeeds { spreads(:placed(result), priorities, width) }
   claim every levels: Levels {
     if keeps_bounds(levels, bounds) and spreads(levels, priorities, width) { succeeds }
   }
 
-  demands =
-    priorities.map(priority => Demand { value: priority.value, bounds: bounds[priority.value] })
+  demands = priorities.map(priority => Demand {
+    value: priority.value,
+    bounds: bounds[priority.value],
+    is_held: held[priority.value],
+  })
+
   if best_placing(demands, width) is some(slots) { return level_table(slots) }
 
   prove every levels: Levels {
