@@ -89,7 +89,7 @@ pub fn spread<T: Config>(config: T, width: Width) -> Spread<T>
 // Spreads the configuration as `spread` does, but only truncates the fields at `paths`, and has the
 // other priorities give way. A path is written as the check prints it.
 pub fn spread_around<T: Config>(config: T, width: Width, paths: [Str]) -> Spread<T>
-    fails TooMany | Crowded | BrokenBySpread {
+    fails NoSuchPriority | TooMany | Crowded | BrokenBySpread {
   from config
 
   spread_holding(config, width, find_held(find_fields(config), paths))

@@ -1,8 +1,6 @@
 // Spreading around fields that are held.
 
-import priorities {
-  BrokenBySpread, Crowded, Priority, TooMany, Width, check, find_fields, spread_around,
-}
+import priorities { BrokenBySpread, NoSuchPriority, Priority, TooMany, Width, check, spread_around }
 import ./helpers { holding, spread_out }
 
 data Uart { receive: Priority, send: Priority }
@@ -146,4 +144,61 @@ test "with no paths, it answers as spread does" (
   expect holding(any_board, width, []) == spread_out(any_board, width)
   expect holding(buses, width, []) == spread_out(buses, width)
   expect holding(link, width, []) == spread_out(link, width)
+}
+
+test "the first path that names no priority fails, before there are too many" {
+  expect spread_around(board, 2, ["radio", "uart", "tock"]) fails NoSuchPriority { path: "uart" }
+  expect spread_around(board, 2, ["tock", "uart", "tock"]) fails NoSuchPriority { path: "tock" }
+  expect holding(board, 2, ["radio", "uart", "tock"]) == "there's no priority at `uart`"
+}
+
+test "it comes before crowding and a broken rule too" {
+  expect spread_around(board, 4, ["timer", "radio", "tock"]) fails NoSuchPriority { path: "tock" }
+  expect spread_around(Link { receive: 0x50, send: 0x58 }, 4, [
+    "send", "tock",
+  ]) fails NoSuchPriority { path: "tock" }
+}
+
+data Sparse { divider: u8, wake: Priority?, levels: List<Priority>, kernel: Kernel }
+
+test "only a priority's whole path names it" {
+  sparse = Sparse { divider: 1, wake: none, levels: [0x10], kernel }
+  path = each(
+    "",
+    "divider",
+    "wake",
+    "levels",
+    "levels[1]",
+    "levels[00]",
+    "Levels[0]",
+    " levels[0]",
+    "kernel.tasks[ble]",
+    "kernel.tasks.keys[0]",
+    "kernel.tasks.values[0]",
+    `tasks["ble"]`,
+  )
+  expect spread_around(sparse, 4, ["levels[0]", path]) fails NoSuchPriority { path }
+}
+
+test "the empty path names a configuration that is itself a priority" {
+  expect holding(Box<Priority>.of(0x48), 4, [""]) == "0x40"
+  expect holding(List<Priority>(), 4, [""]) == "there's no priority at ``"
+}
+
+// Its text leaves out the channel.
+data Source { unit: u8, channel: u8 }
+
+Source is Shown {
+  fn text(self) -> Text { "dma{@unit}" }
+}
+
+test "where keys print alike, a value is held by its position, as the check prints it" {
+  sources = Map<Source, Priority>.of_pairs([
+    (Source { unit: 1, channel: 0 }, 0x40),
+    (Source { unit: 1, channel: 1 }, 0x48),
+  ])
+
+  expect holding(sources, 4, ["values[1]"]).lines()
+    == ["0x30 0x40", "0x40 (values[0]) moves to 0x30"]
+  expect spread_around(sources, 4, ["[dma1]"]) fails NoSuchPriority { path: "[dma1]" }
 }
