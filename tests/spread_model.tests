@@ -1,8 +1,9 @@
-// Compares `spread` with a model that tries every placing, and is written from the rules alone.
+// Compares `spread` and `spread_around` with a model that tries every placing, and is written from
+// the rules alone.
 
-import priorities { Priority, Width, check, find_fields, spread }
+import priorities { Priority, Width, check, find_fields, spread, spread_around }
 import random
-import ./helpers { spread_out }
+import ./helpers { holding, spread_out }
 
 type AtLeast = Priority where it >= 0x48
 type Below = Priority where it < 0x70
@@ -12,27 +13,30 @@ type Pinned = Priority where it == 0x50
 type Source = free(Priority) | at_least(AtLeast) | below(Below) | between(Between) | pinned(Pinned)
 
 // A source as the model sees it.
-data Held { path: Text, value: Int, low: Int, high: Int }
+data Modeled { path: Text, value: Int, low: Int, high: Int, is_held: Bool = false }
 
-fn describe(at: Int, source: Source) -> Held {
+fn describe(at: Int, source: Source) -> Modeled {
   match source {
-    :free(value) => Held { path: "[{at}].free", value, low: 0x00, high: 0xff }
-    :at_least(value) => Held { path: "[{at}].at_least", value, low: 0x48, high: 0xff }
-    :below(value) => Held { path: "[{at}].below", value, low: 0x00, high: 0x6f }
-    :between(value) => Held { path: "[{at}].between", value, low: 0x21, high: 0x60 }
-    :pinned(value) => Held { path: "[{at}].pinned", value, low: 0x50, high: 0x50 }
+    :free(value) => Modeled { path: "[{at}].free", value, low: 0x00, high: 0xff }
+    :at_least(value) => Modeled { path: "[{at}].at_least", value, low: 0x48, high: 0xff }
+    :below(value) => Modeled { path: "[{at}].below", value, low: 0x00, high: 0x6f }
+    :between(value) => Modeled { path: "[{at}].between", value, low: 0x21, high: 0x60 }
+    :pinned(value) => Modeled { path: "[{at}].pinned", value, low: 0x50, high: 0x50 }
   }
 }
 
-fn levels_for(value: Int, fields: [Held], width: Int) -> List<Int> {
+fn levels_for(value: Int, fields: [Modeled], width: Int) -> List<Int> {
   holders = fields.filter(field => field.value == value)
   List
     .filled_by(1 << width, n => n * (256 >> width))
     .filter(level => holders.all(field => field.low <= level <= field.high))
+    .filter(
+      level => level <= value < level + (256 >> width) or not holders.any(field => field.is_held)
+    )
 }
 
 // Every placing, in dictionary order.
-fn all_placings(values: [Int], fields: [Held], width: Int) -> List<List<Int>> {
+fn all_placings(values: [Int], fields: [Modeled], width: Int) -> List<List<Int>> {
   var placings: List<List<Int>> = [[]]
   for value in values {
     levels = levels_for(value, fields, width)
@@ -45,7 +49,7 @@ fn all_placings(values: [Int], fields: [Held], width: Int) -> List<List<Int>> {
 }
 
 // A wide chip has too many placings to list, so this only keeps the levels that they end on.
-fn has_placing(values: [Int], fields: [Held], width: Int) -> Bool {
+fn has_placing(values: [Int], fields: [Modeled], width: Int) -> Bool {
   var ends: List<Int> = [-1]
   for value in values {
     ends = levels_for(value, fields, width).filter(level => ends.any(end => end < level))
@@ -54,12 +58,12 @@ fn has_placing(values: [Int], fields: [Held], width: Int) -> Bool {
   not ends.is_empty()
 }
 
-fn named(value: Int, fields: [Held]) -> Text {
+fn named(value: Int, fields: [Modeled]) -> Text {
   paths = fields.filter(field => field.value == value).map(field => field.path)
   "0x{value.hex(2)} ({paths.join(", ")})"
 }
 
-fn what_has_no_room(values: [Int], fields: [Held], width: Int) -> Text {
+fn what_has_no_room(values: [Int], fields: [Modeled], width: Int) -> Text {
   if values.size > 1 << width { return "{values.size} distinct priorities" }
   for size in 1..=values.size {
     for start in 0..=values.size - size {
@@ -73,8 +77,18 @@ fn what_has_no_room(values: [Int], fields: [Held], width: Int) -> Text {
   panic("there's room")
 }
 
-fn modeled(sources: [Source], width: Int) -> Text {
-  fields = List.filled_by(sources.size, at => describe(at, sources[at]))
+fn describe_all(sources: [Source], held: [Str]) -> List<Modeled> {
+  var fields = List.filled_by(sources.size, at => describe(at, sources[at]))
+  for edit field in fields { field.is_held = held.has(field.path) }
+  fields
+}
+
+fn modeled(sources: [Source], width: Int, held: [Str] = []) -> Text {
+  fields = describe_all(sources, held)
+  for path in held {
+    if not fields.any(field => field.path == path) { return "there's no priority at `{path}`" }
+  }
+
   values = Set.of(fields.map(field => field.value)).keys().sorted()
   spacing = 256 >> width
   var chosen: List<Int>? = none, fewest = Int.max_value()
@@ -153,4 +167,66 @@ test "at any size and width, a spread keeps every order and passes the check" (
 
   report = check(after, width)
   expect report.truncated == after and report.collapses.is_empty()
+}
+
+// Paths in any order, with repeats. One in twenty names no priority.
+fn draw_paths(sources: [Source], edit rng: random.Rng) -> List<Text> {
+  List.filled_by(rng.below(sources.size + 1), _ => {
+    at = rng.below(sources.size)
+    if rng.below(20) == 0 { "[{at}]" } else { describe(at, sources[at]).path }
+  })
+}
+
+test "generated sources are spread around held ones as the model says" (
+  sources: Sources,
+  width: Narrow,
+  seed: u64,
+) {
+  var rng = random.new(seed)
+  paths = draw_paths(sources, edit rng)
+  expect holding(sources, width, paths) == modeled(sources, width, paths)
+  expect holding(sources, width, []) == spread_out(sources, width)
+}
+
+test "and so are sources that are close together" (seed: u64) {
+  var rng = random.new(seed)
+  sources = List.filled_by(1 + rng.below(5), _ => draw_source(edit rng))
+  paths = draw_paths(sources, edit rng)
+  for width in 0..=4 {
+    expect holding(sources, width, paths) == modeled(sources, width, paths)
+  }
+}
+
+test "at any size and width, held fields stay still, and no order is lost for it" (
+  marked: List<(Source, Bool)>,
+  width: Width,
+) {
+  sources = marked.map(((source, _)) => source)
+  var paths = List<Text>()
+  for at, (source, is_held) in marked {
+    if is_held { paths.push(describe(at, source).path) }
+  }
+
+  fields = describe_all(sources, paths)
+  values = Set.of(fields.map(field => field.value)).keys().sorted()
+  if not has_placing(values, fields, width) {
+    expect holding(sources, width, paths).contains("has no room")
+    return
+  }
+
+  result = spread_around(sources, width, paths)
+  levels = find_fields(result.spread)
+  for i, a in fields {
+    if a.is_held {
+      expect levels[i].value == a.value - a.value % (256 >> width)
+      expect not result.moves.any(move => move.paths.has(a.path))
+    }
+
+    for j, b in fields {
+      expect (a.value < b.value) == (levels[i].value < levels[j].value)
+    }
+  }
+
+  report = check(result.spread, width)
+  expect report.truncated == result.spread and report.collapses.is_empty()
 }
