@@ -1,7 +1,7 @@
 #!/bin/sh
-# Adds the package to a new program, and runs a million priorities through a check and a spread
-# that succeed, and ones that fail. Adding a package checks its guards for any types, which its own
-# build doesn't.
+# Adds the package to a new program, and runs a million priorities through a check, a spread and a
+# spread around held fields that succeed, and ones that fail. Adding a package checks its guards for
+# any types, which its own build doesn't.
 set -e
 package=$PWD
 app=$(mktemp -d)
@@ -37,6 +37,19 @@ fn main() {
   result = priorities.spread(Controller { tasks: packed, vectors: Map(), reserved }, 7)
   moved = result.moves.sum(move => move.paths.size)
   Console.print("{result.moves.size} {moved} {result.spread.tasks[127].priority}")
+
+  // The last thousand are held on 0x40, so all the others have to move down.
+  kernel = List.filled(999_000, Task { stack_words: 1, priority: 0x40 })
+  stack = List.filled(1_000, Task { stack_words: 1, priority: 0x48 })
+  radio = Controller { tasks: kernel + stack, vectors: Map(), reserved: Set() }
+  var paths = List.filled_by(1_000, i => "tasks[{999_000 + i}].priority")
+  around = priorities.spread_around(radio, 4, paths)
+  gave_way = around.moves.sum(move => move.paths.size)
+  after = around.spread.tasks
+  Console.print("{gave_way} {after[0].priority} {after[999_999].priority}")
+
+  paths.push("tasks[1000000].priority")
+  _ = priorities.spread_around(radio, 4, paths) catch failure { Console.print("{failure}") }
 }
 END
 stet add "$package" acme/priorities
@@ -45,4 +58,6 @@ test "$(tmp/main)" = "16 1000000 240
 reserved 1000002 17
 0
 a width of 7 has no room for 256 distinct priorities; the narrowest that has is 8
-127 992189 254"
+127 992189 254
+999000 48 64
+there's no priority at \`tasks[1000000].priority\`"
