@@ -40,6 +40,8 @@ fn best_placing(demands: [Demand], width: Width) -> List<Slot>? {
   for level in reverse 0..256 {
     invariant every i in 0..=demands.size { is_answer(best[i], demands[i..], level, width) }
 
+    // No demand allows a byte that isn't a level, and on a narrow chip that's most of them.
+    if truncate(u8(level), width) != level { continue }
     for at in 0..demands.size {
       invariant every i in 0..at { is_answer(best[i], demands[i..], level, width) }
 
