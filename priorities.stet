@@ -92,9 +92,50 @@ pub fn spread_around<T: Config>(config: T, width: Width, paths: [Str]) -> Spread
     fails NoSuchPriority | TooMany | Crowded | BrokenBySpread {
   from config
 
+  spec fields = find_fields(config)
+  spec before = config.priority_values(false)
+
+  claim (fails NoSuchPriority) == paths.any(path => not names_a_field(path, fields))
+  claim if fails NoSuchPriority(unknown) { is_first_unknown(unknown.path, paths, fields) }
+  claim if succeeds {
+    holds_still(fields, result.spread.priority_values(false), paths, width)
+  }
+
+  claim if succeeds {
+    every field in fields {
+      if paths.has(field.path) {
+        every move in result.moves { move.value != field.value }
+      }
+    }
+  }
+
+  claim if succeeds {
+    is_spread(before, result.spread.priority_values(false), width)
+  }
+
+  claim if succeeds {
+    result.spread.priority_values(false) == before.map(value => moved(value, result.moves, width))
+  }
+
+  claim if succeeds {
+    any levels: Levels { config.rewrites_to(result.spread, false, levels) }
+  }
+
+  // If some record of type T has the priorities spread out around the held ones, there's room.
+  claim every after: T {
+    every levels: Levels {
+      if config.rewrites_to(after, false, levels)
+          and is_spread(before, levels_of(before, levels), width)
+          and holds_still(fields, levels_of(before, levels), paths, width) {
+        succeeds or fails NoSuchPriority or fails BrokenBySpread
+      }
+    }
+  }
+
   spread_holding(config, width, find_held(find_fields(config), paths))
 }
 
+// `from config` says that the result may borrow from the configuration, but not from `held`.
 fn spread_holding<T: Config>(config: T, width: Width, held: Held) -> Spread<T>
     fails TooMany | Crowded | BrokenBySpread {
   from config

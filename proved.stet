@@ -6,7 +6,7 @@ must be proved
 import ./priorities {
   BrokenBySpread, Crowded, Levels, Spread, TooMany, is_spread, level_of, moved, spread, BrokenRule,
   Collapse, Config, Field, Priority, Report, Width, are_grouped, check, find_fields, lose_order,
-  truncate,
+  truncate, NoSuchPriority, spread_around,
 }
 
 pub proof fn order_is_never_reversed(lower: u8, higher: u8, width: Width) {
@@ -400,4 +400,61 @@ pub fn full_width_has_room(controller: Controller) -> Controller
   claim succeeds or fails BrokenBySpread
 
   no_room_means_no_placing(controller, controller, :truncated(8), 8)
+}
+
+// Each field at one of the paths is just where truncation puts it, and still no order is lost.
+pub fn held_fields_are_only_truncated(before: Controller, width: Width, paths: [Str]) -> Controller
+    fails NoSuchPriority | TooMany | Crowded | BrokenBySpread {
+  claim if succeeds {
+    every i, field in find_fields(before) {
+      if paths.has(field.path) {
+        marked_values(result)[i] == truncate(marked_values(before)[i], width)
+      }
+    }
+  }
+
+  claim if succeeds { compare_alike(marked_values(before), marked_values(result)) }
+
+  after = spread_around(before, width, paths).spread
+  proof walk_sees_the_marked_fields(before)
+  proof walk_sees_the_marked_fields(after)
+  after
+}
+
+// The harm that holding could do: it keeps two fields where the chip can't tell them apart.
+pub fn holding_passes_the_check(
+  before: Controller,
+  width: Width,
+  paths: [Str],
+) -> (Controller, Report<Controller>)
+    fails NoSuchPriority | TooMany | Crowded | BrokenBySpread | BrokenRule {
+  claim never fails BrokenRule
+  claim if succeeds {
+    identical(result.1.truncated, result.0) and result.1.collapses.is_empty()
+  }
+
+  after = spread_around(before, width, paths).spread
+  (after, check(after, width))
+}
+
+// Holding leaves a narrowest width to name too, since eight bits truncate nothing.
+pub fn full_width_has_room_around(controller: Controller, paths: [Str]) -> Controller
+    fails NoSuchPriority | TooMany | Crowded | BrokenBySpread {
+  claim succeeds or fails NoSuchPriority or fails BrokenBySpread
+
+  proof walk_means_the_same(controller, controller, :truncated(8))
+  spread_around(controller, 8, paths).spread
+}
+
+// It has the same record and moves, or the same failure.
+pub fn holding_nothing_is_spreading(controller: Controller, width: Width) -> Spread<Controller>
+    fails NoSuchPriority | TooMany | Crowded | BrokenBySpread {
+  claim same as just_spread
+
+  spread_around(controller, width, [])
+}
+
+fn just_spread(controller: Controller, width: Width) -> Spread<Controller>
+    fails NoSuchPriority | TooMany | Crowded | BrokenBySpread {
+  spread(controller, width)
 }

@@ -57,8 +57,20 @@ fn place_fields(
     every value in values { moved(value, result.1, width) == result.0[value] }
   }
 
+  claim if succeeds {
+    every value in values {
+      if held[value] { result.0[value] == truncate(value, width) }
+    }
+  }
+
+  claim if succeeds {
+    every move in result.1 { not held[move.value] }
+  }
+
   claim every levels: Levels {
-    if keeps_bounds(levels, bounds) and is_spread(values, levels_of(values, levels), width) {
+    if keeps_bounds(levels, bounds)
+        and keeps_held(levels, held, width)
+        and is_spread(values, levels_of(values, levels), width) {
       succeeds
     }
   }
@@ -78,8 +90,18 @@ fn place(
 ) -> [u8; 256] fails TooMany | Crowded {
   proved require are_rising(priorities)
   claim if succeeds { spreads(:placed(result), priorities, width) }
+  claim if succeeds {
+    every priority in priorities {
+      if held[priority.value] { result[priority.value] == truncate(priority.value, width) }
+    }
+  }
+
   claim every levels: Levels {
-    if keeps_bounds(levels, bounds) and spreads(levels, priorities, width) { succeeds }
+    if keeps_bounds(levels, bounds)
+        and keeps_held(levels, held, width)
+        and spreads(levels, priorities, width) {
+      succeeds
+    }
   }
 
   demands = priorities.map(priority => Demand {
@@ -91,7 +113,9 @@ fn place(
   if best_placing(demands, width) is some(slots) { return level_table(slots) }
 
   prove every levels: Levels {
-    if keeps_bounds(levels, bounds) and spreads(levels, priorities, width) {
+    if keeps_bounds(levels, bounds)
+        and keeps_held(levels, held, width)
+        and spreads(levels, priorities, width) {
       is_placing(priorities.map(priority => level_of(priority.value, levels)), demands, 0, width)
     }
   }
