@@ -35,6 +35,7 @@ That's demo/main.stet, and it prints:
 |-|-|
 | `check(config, width)` | The `truncated` record and its `collapses`. The width is from 0 to 8 bits. |
 | `spread(config, width)` | The `spread` record, with a level for each distinct priority, and its `moves`. |
+| `spread_around(config, width, paths)` | The same, with the fields at those paths held where truncation puts them. |
 | `find_fields(config)` | The `path` and `value` of every priority field. |
 | `find_collapses(fields, width)` | The collapses among those fields. |
 | `truncate(priority, width)` | One truncated value. |
@@ -115,6 +116,43 @@ Any other rule is still checked, but doesn't steer the placing. That goes for `i
 - A rule that doesn't compare `it` or a field directly with a number, such as `uart.priority > 0`, `level.value > 0` or `it is 1..=9`.
 - A type's `claim`.
 
+### Holding some still
+Some priorities aren't yours to move, such as those that a radio stack or a bootloader sets. `spread_around` takes their paths, written as the check prints them, in any order and with any repeats. A held field is only truncated, and is never a move. The others give way, with the same bounds, steps and ties as in `spread`.
+
+```stet
+data Uart { receive: Priority, send: Priority }
+data Board { timer: Priority, uart: Uart, radio: Priority, tick: Priority }
+
+fn show(board: Board, held: [Str]) {
+  result = priorities.spread_around(board, 4, held) catch failure {
+    Console.print("{failure}")
+    return
+  }
+
+  for move in result.moves { Console.print("{move}") }
+  Console.print("The radio's priority is 0x{result.spread.radio.hex(2)}.")
+}
+
+fn main() {
+  board = Board { timer: 0x40, uart: Uart { receive: 0x50, send: 0x58 }, radio: 0x60, tick: 0xff }
+  show(board, ["radio"])
+  show(board, ["uart.receive", "uart.send"])
+  show(board, ["uart"])
+}
+```
+
+That's demo/hold.stet, and it prints:
+
+    0x40 (timer) moves to 0x30
+    0x50 (uart.receive) moves to 0x40
+    The radio's priority is 0x60.
+    a width of 4 has no room for 0x50 (uart.receive) and 0x58 (uart.send); the narrowest that has is 5
+    there's no priority at `uart`
+
+Each path names one priority field, as in `uart.send` or `tasks["ble"]`. If one doesn't, the call fails with `NoSuchPriority`, which has the first such `path` and comes before any other failure.
+
+The other three failures are as for `spread`. Held values count among the distinct ones, and may be in a crowded run. For the narrowest width, a held field is wherever that width truncates it. Holding never gives up an order, so there's no room for two held values that truncate to one level.
+
 ## Marking a priority
 A field is a priority if it's a `u8` with a rule whose message is "priority". `Priority` is such a type, and is the safest mark, since a misspelled message marks nothing.
 
@@ -143,8 +181,8 @@ For every value and width:
 - A priority that was lower than another is no higher after truncation, and truncating again changes nothing.
 - In any list of fields, two are grouped exactly when their values differ and their truncated values are equal. A group lists only those fields' paths, and there's no group at eight bits.
 
-For any distinct values, with any bounds, at every width:
-- The placing that's chosen keeps their order and their bounds, has the fewest steps, and wins any tie. None is found only if none exists.
+For any distinct values, with any bounds and any of them held, at every width:
+- The placing that's chosen keeps their order, their bounds and their holds, has the fewest steps, and wins any tie. None is found only if none exists.
 - The run that's picked as crowded has no placing, and is the shortest and then the lowest such run. No width under the narrowest has a placing, and the narrowest has one if eight bits do.
 
 The walk is proved for every value of one sample type, `Controller` in proved.stet, at every width. It has nested records, a tuple, a variant, an optional, lists, arrays, maps, sets, a Box, a Frozen and a distinct type. Its marks are on types, fields, collections and a record, which has two. The proofs compare the walk with a description of that type that's written by hand:
@@ -158,6 +196,10 @@ The walk is proved for every value of one sample type, `Controller` in proved.st
 - If `spread` succeeds, any two priorities compare as they did, each is where its move says or else truncated, and everything else is as it was.
 - Checking what `spread` returns, at that width, succeeds, changes nothing and lists no groups.
 - `spread` reports no room only if no `Controller` has the priorities on levels in the same order. So it makes up no bound, and there's always room at eight bits.
+- If `spread_around` succeeds, each field at one of the paths is just where truncation puts it, and isn't a move. What's said above of a `spread` that succeeds, and of checking it, is true of it too.
+- `spread_around` reports no room only if no `Controller` has the priorities on levels in the same order, with the held ones truncated. There's always room at eight bits.
+- It fails with `NoSuchPriority` exactly when a path isn't one that `find_fields` gives, and names the first such.
+- With no paths, it returns or fails just as `spread` does.
 
 For `Link`, a sample with two priorities and a rule on their order, it's also proved that a failure gives the right path and rule.
 
@@ -167,10 +209,10 @@ Your own types go through the same code, but aren't covered by those proofs. The
 - The walk of other types, such as one that holds itself, has private fields or is `Opaque`. Generated controllers are compared with a hand-written model.
 - The text of each field's path, and of what's printed. Paths are compared with a hand-written model too, and no two fields share one, even with keys that print alike.
 - Which path and rule a `BrokenRule` names, for any type but `Link`.
-- That `spread` finds every bound and passes it on, which moves it lists and in what order, which failure it gives, and what that holds. Generated lists are compared with a model that tries every placing.
+- That `spread` and `spread_around` find every bound and pass it on, which moves they list and in what order, which of their three shared failures they give, and what that holds. Generated lists are compared with a model that tries every placing.
 - That a mark's case doesn't matter, and that other messages aren't marks.
 - Which types are passed over, which types and marks are refused, and that those stop a build.
 
 Your types' own rules are checked at run time, as the truncated or spread record is built. The exception is a claim that can't be run, such as one about every Int, which is left to your release's proofs.
 
-A million priorities take about 0.4 seconds and 200 MB in a List, and 1 second and 260 MB in a Map. A check that fails costs about as much as one that succeeds, and so does a spread, even with all 256 values in use. For a type that holds itself, time and memory grow with the square of its depth: 1,000 levels take about 40 MB, and 4,000 take 600 MB.
+A million priorities take about 0.4 seconds and 200 MB in a List, and 1 second and 260 MB in a Map. A check that fails costs about as much as one that succeeds, and so does a spread, even with all 256 values in use. Holding a thousand paths adds about a third to a spread's time. For a type that holds itself, time and memory grow with the square of its depth: 1,000 levels take about 40 MB, and 4,000 take 600 MB.

@@ -159,8 +159,9 @@ proof fn a_shorter_run_has_a_placing(demands: [Demand], size: Int, width: Width)
   }
 }
 
-// Eight bits always have room, since each priority as it was written is within its bounds. That's
-// `full_width_has_room` in proved.stet.
+// Eight bits always have room, since each priority as it was written is within its bounds, and is
+// where a hold puts it. That's `full_width_has_room` and `full_width_has_room_around` in
+// proved.stet.
 fn narrowest_width(demands: [Demand]) -> Width {
   claim result == 8 or not has_no_placing(demands, 0, result)
   claim every narrower in 0..result { has_no_placing(demands, 0, narrower) }

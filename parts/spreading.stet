@@ -1,4 +1,4 @@
-// What `spread` reports: the values that it moved, or why it couldn't.
+// What a spread reports: the values that it moved, or why it couldn't.
 
 part of priorities
 
