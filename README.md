@@ -181,35 +181,37 @@ For every value and width:
 - A priority that was lower than another is no higher after truncation, and truncating again changes nothing.
 - In any list of fields, two are grouped exactly when their values differ and their truncated values are equal. A group lists only those fields' paths, and there's no group at eight bits.
 
-For any distinct values, with any bounds and any of them held, at every width:
-- The placing that's chosen keeps their order, their bounds and their holds, has the fewest steps, and wins any tie. None is found only if none exists.
-- The run that's picked as crowded has no placing, and is the shortest and then the lowest such run. No width under the narrowest has a placing, and the narrowest has one if eight bits do.
+The search for a placing is proved by itself, at every width, for any distinct values, bounds and holds that it's given:
+- The placing that it picks keeps their order, their bounds and their holds, has the fewest steps, and wins any tie. It finds none only if none exists.
+- The run that it picks as crowded has no placing, and is the shortest and then the lowest such run.
+- The width that it calls narrowest has a placing, as long as eight bits do, and no narrower one has.
 
-The walk is proved for every value of one sample type, `Controller` in proved.stet, at every width. It has nested records, a tuple, a variant, an optional, lists, arrays, maps, sets, a Box, a Frozen and a distinct type. Its marks are on types, fields, collections and a record, which has two. The proofs compare the walk with a description of that type that's written by hand:
+The calls that take a configuration are proved for every value of one sample type, `Controller` in proved.stet, at every width. Your own types go through the same code, but aren't covered by these proofs. The sample has nested records, a tuple, a variant, an optional, lists, arrays, maps, sets, a Box, a Frozen and a distinct type, with marks on types, fields, collections and a record. The proofs compare each call with a description of that type that's written by hand. They're about calls that return, and assume Stet's model of maps and sets, which leaves out their hash tables.
+
+For `check`:
 - The values that are found are just those of the marked fields, in order.
-- If `check` succeeds, each of those is truncated in the record that it returns. Everything else is as it was, including the other fields of a list's items, a map's unmarked keys, and the order of entries.
-- If `check` succeeds, a priority that was lower than another is still lower, or else one group lists both values.
-- If `check` fails, one group lists both values of any two priorities that differ and land on one level.
-- Whether it succeeds or fails, the collapses are just those of the fields that were found.
-- `check` succeeds whenever there's a record that holds the truncated values. So it fails only if they break a rule, or make two keys equal.
-- At eight bits, `check` succeeds, the record is unchanged and nothing is flagged.
-- If `spread` succeeds, any two priorities compare as they did, each is where its move says or else truncated, and everything else is as it was.
-- Checking what `spread` returns, at that width, succeeds, changes nothing and lists no groups.
-- `spread` reports no room only if no `Controller` has the priorities on levels in the same order. So it makes up no bound, and there's always room at eight bits.
-- If `spread_around` succeeds, each field at one of the paths is just where truncation puts it, and isn't a move. What's said above of a `spread` that succeeds, and of checking it, is true of it too.
-- `spread_around` reports no room only if no `Controller` has the priorities on levels in the same order, with the held ones truncated. There's always room at eight bits.
+- If it succeeds, each of those is truncated in the record that it returns. Everything else is as it was, including the other fields of a list's items, a map's unmarked keys, and the order of entries.
+- Whether it succeeds or fails, any two priorities that differ and land on one level are listed in one group, and no group is false.
+- It fails only if the truncated values break a rule, or make two keys equal. For `Link`, a sample with two priorities and a rule on their order, it's also proved to name the right path and rule.
+- At eight bits, it succeeds, the record is unchanged and nothing is flagged.
+
+For both `spread` and `spread_around`:
+- If it succeeds, any two priorities compare as they did, each is where its move says or else truncated, and everything else is as it was.
+- Checking what it returns, at that width, succeeds, changes nothing and lists no groups.
+- It reports no room only if there's no way to put the priorities on levels and keep their order, the record's rules and any holds. It never does at eight bits.
+
+For `spread_around` alone:
+- If it succeeds, each field at one of the paths is just where truncation puts it, and isn't a move.
 - It fails with `NoSuchPriority` exactly when a path isn't one that `find_fields` gives, and names the first such.
 - With no paths, it returns or fails just as `spread` does.
 
-For `Link`, a sample with two priorities and a rule on their order, it's also proved that a failure gives the right path and rule.
-
-Your own types go through the same code, but aren't covered by those proofs. The proofs of the walk are about calls that return, and assume Stet's model of maps and sets, which leaves out their hash tables.
-
 ## What's only tested
+- That a spread succeeds when it should. No proof rules out a `BrokenBySpread` when no rule was broken.
+- That a spread gives the search every bound, and returns the placing that the search picked. So the fewest steps and the ties are only tested for the whole call, against a model that tries every placing.
+- Which moves a spread lists and in what order, whether no room is `TooMany` or `Crowded`, and what those two and `BrokenBySpread` say.
 - The walk of other types, such as one that holds itself, has private fields or is `Opaque`. Generated controllers are compared with a hand-written model.
-- The text of each field's path, and of what's printed. Paths are compared with a hand-written model too, and no two fields share one, even with keys that print alike.
-- Which path and rule a `BrokenRule` names, for any type but `Link`.
-- That `spread` and `spread_around` find every bound and pass it on, which moves they list and in what order, which of their three shared failures they give, and what that holds. Generated lists are compared with a model that tries every placing.
+- The text of each field's path, and so that a path holds the field that you meant. Paths are compared with a hand-written model too, and no two fields share one, even with keys that print alike.
+- The text of what's printed, and which path and rule a `BrokenRule` names, for any type but `Link`.
 - That a mark's case doesn't matter, and that other messages aren't marks.
 - Which types are passed over, which types and marks are refused, and that those stop a build.
 
