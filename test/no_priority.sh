@@ -1,0 +1,51 @@
+#!/bin/sh
+# A configuration whose type has no place for a priority would pass every check, so it has to stop
+# the caller's build.
+set -e
+package=$PWD
+app=$(mktemp -d)
+trap 'rm -rf "$app"' EXIT
+cd "$app"
+cp "$package/package.stet" .
+mkdir src
+echo 'fn main() {}' > src/main.stet
+stet add "$package" acme/priorities
+
+# Checks a program that declares $1, and runs $2 with a `board` at hand.
+check_with() {
+  cat > src/main.stet <<END
+import acme/priorities { Priority }
+
+data Board { a: Priority, b: Priority, c: u8 where it < 0xf0, "priority" }
+$1
+
+fn run(board: Board) {
+  _ = board
+  $2
+}
+
+fn main() { run(Board { a: 0x41, b: 0x42, c: 0x42 }) }
+END
+  stet check > printed 2>&1
+}
+
+expect_refusal() {
+  if check_with "$1" "$2" || ! grep -q 'has no priority.*marks.*write.* type out' printed; then
+    echo "Expected \"has no priority\" for: $1 $2"
+    cat printed
+    exit 1
+  fi
+}
+
+for call in 'check(@, 4)' 'spread(@, 4)' 'spread_around(@, 4, [])' 'find_fields(@)'; do
+  start="_ = priorities.${call%@*}" end=${call#*@}
+  expect_refusal '' "$start[board.a, board.c]$end"
+  expect_refusal '' "var pair = (board.a, board.b)
+  ${start}pair$end"
+  expect_refusal 'data Typo { a: u8 where it < 0xf0, "priorty", b: u8 } where b < 0xf0, "priorty"' \
+    "${start}Typo { a: 0x41, b: 0x42 }$end"
+  expect_refusal 'table Irq | priority: Priority { uart | 0x41; spi | 0x42 }
+data Enabled { irqs: List<Irq> }' "${start}Enabled { irqs: [:uart, :spi] }$end"
+  expect_refusal 'data Chain { byte: u8, next: Box<Chain>? }' \
+    "${start}Chain { byte: 0x41, next: none }$end"
+done
