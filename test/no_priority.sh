@@ -49,3 +49,28 @@ data Enabled { irqs: List<Irq> }' "${start}Enabled { irqs: [:uart, :spi] }$end"
   expect_refusal 'data Chain { byte: u8, next: Box<Chain>? }' \
     "${start}Chain { byte: 0x41, next: none }$end"
 done
+
+# A call that's added later has to be tried above too.
+taking=$(sed -n 's/^pub fn \([a-z_]*\)[<(].*Config.*/\1/p' "$package"/priorities.stet "$package"/parts/*)
+test "$(echo $taking)" = "check spread spread_around find_fields"
+
+# Each of these has one byte, X, in a different spot. Whether it builds depends on X's mark alone.
+shapes='data Holder<T> { id: u8, held: T }
+type Either<T> = plain(u8) | held(u8, T)
+data Chain<T> { next: Box<Chain<T>>?, held: T }
+data Ping<T> { pong: List<Pong<T>> }
+type Pong<T> = ping(Ping<T>) | held(T)
+type Named = distinct X
+type Short = List<X> where it.size < 9
+data Sealed { level: Priority }
+Sealed is priorities.Opaque'
+
+for shape in X 'X?' 'List<X>' '[X; 2]' 'Set<X>' 'Map<X, u8>' 'Map<u8, X>' 'Box<X>' 'Frozen<X>' \
+  '(u8, X)' Named Short 'Holder<X>' 'Either<X>' 'Chain<X>' 'Ping<X>' '(Sealed, X)' \
+  '(Chain<u8>, Chain<X>)' '(Pong<u8>, Ping<X>)' 'Holder<Holder<X>>'; do
+  passing="_ = priorities.check(List<$shape>(), 4)"
+  expect_refusal "type X = u8 where it < 0xf0
+$shapes" "$passing"
+  check_with "type X = u8 where it < 0xf0, \"priority\"
+$shapes" "$passing" || { echo "Expected $shape to build."; cat printed; exit 1; }
+done
