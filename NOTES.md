@@ -1,7 +1,7 @@
 # Notes
 
 ## Open questions
-- **Should two held fields be allowed to collapse?** The ticket for `spread_around` says that holding every field gives the check's truncated record. But if the check lists a group, that record breaks rules 9 and 10, which the ticket doesn't lift. So they're kept: holding two values that truncate to one level fails with `Crowded` or `TooMany`, as holding `uart.receive` 0x50 and `uart.send` 0x58 does at four bits. Holding every field gives the check's record just when the check succeeds and lists no groups.
+None.
 
 ## Rules that must always hold
 1. A truncated priority keeps the top bits of the original, and the rest are clear.
@@ -17,6 +17,7 @@
 11. Spreading reports no room only when no placing exists.
 12. In any configuration that `spread_around` returns, each held field is just where truncation puts it.
 13. With no paths, `spread_around` answers just as `spread` does.
+14. A configuration whose type has no place for a priority stops the build, in every call that takes one. That goes by the whole type, and never the value.
 
 Rules 8 to 11 are for `spread` and `spread_around` alike.
 
@@ -39,9 +40,12 @@ Rules 8 to 11 are for `spread` and `spread_around` alike.
 - The narrowest width goes by the bounds and the held fields alone, so spreading at that width may still break another rule. A held field is wherever that width truncates it.
 - If the chosen placing breaks a rule that isn't a bound, no other is tried. That failure picks its path and rule as a check's does, and has no groups.
 - Holding a field holds its value, so every other field that has that value stays with it.
+- Two held values that truncate to one level fail with `Crowded` or `TooMany`, since a spread never gives up an order. So holding every field gives the check's record just when the check succeeds and lists no groups.
 - A held field keeps its bounds. If truncation takes it outside them, its value is crowded by itself.
 - A path to hold has to be, byte for byte, the path of one priority in the configuration as it was written. A section, a collection, an unmarked byte or an optional that's none names no priority. The empty path names a configuration that is itself a priority.
 - The first path in the list that names no priority fails before anything else does. It's printed as it was given, with no newline added.
+- A place for a priority is a marked byte anywhere in the type, except inside an `Opaque` type or in a table's column. An array of no priorities, such as `[Priority; 0]`, counts as one, as an empty list does.
+- A type that's refused for another reason gets that refusal's message, and not "has no priority".
 - A line for `Config` that skips a field stops the build, since the truncated record would lose that field's value.
 - So does a slice, a Deque, a Heap, a stored function, or a Map whose keys don't print.
 - There's no limit on a record's depth. README.md says what depth costs.

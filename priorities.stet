@@ -148,10 +148,12 @@ fn spread_holding<T: Config>(config: T, width: Width, held: Held) -> Spread<T>
   Spread { spread: rewritten, moves }
 }
 
-// Returns every priority field in a configuration, in the order of their declarations.
+// Returns every priority field in a configuration, in the order of their declarations. If its type
+// has no place for one, this stops the build, and so do the other calls, which all use it.
 pub fn find_fields<T: Config>(config: T) -> List<Field> {
   claim values_of(result) == config.priority_values(false)
 
+  _ = must_have_place<T>
   var found = List<Field>()
   config.collect("", false, edit found)
   found

@@ -5,6 +5,8 @@ part of priorities
 pub Optional<T: Config> is Config {
   can_be_marked = T.can_be_marked
 
+  fn reaches_mark(edit seen: Set<Str>) -> Bool { T.reaches_mark(edit seen) }
+
   spec fn priority_values(self, is_marked: Bool) -> [u8] {
     if self is some(value) { value.priority_values(is_marked) } else { [] }
   }
@@ -31,6 +33,8 @@ pub Optional<T: Config> is Config {
 pub List<T: Config> is Config {
   can_be_marked = T.can_be_marked
 
+  fn reaches_mark(edit seen: Set<Str>) -> Bool { T.reaches_mark(edit seen) }
+
   spec fn priority_values(self, is_marked: Bool) -> [u8] { values_in_items(self, is_marked) }
 
   spec fn rewrites_to(self, after: Self, is_marked: Bool, levels: Levels) -> Bool {
@@ -54,6 +58,8 @@ pub List<T: Config> is Config {
 
 pub Array<T: Config, n> is Config {
   can_be_marked = T.can_be_marked
+
+  fn reaches_mark(edit seen: Set<Str>) -> Bool { T.reaches_mark(edit seen) }
 
   spec fn priority_values(self, is_marked: Bool) -> [u8] { values_in_items(self, is_marked) }
 

@@ -6,6 +6,8 @@ part of priorities
 pub Set<K: Config + Key + Owned> is Config {
   can_be_marked = K.can_be_marked
 
+  fn reaches_mark(edit seen: Set<Str>) -> Bool { K.reaches_mark(edit seen) }
+
   spec fn priority_values(self, is_marked: Bool) -> [u8] { values_in_items(@keys(), is_marked) }
 
   spec fn rewrites_to(self, after: Self, is_marked: Bool, levels: Levels) -> Bool {
@@ -30,6 +32,10 @@ pub Set<K: Config + Key + Owned> is Config {
 
 pub Map<K: Config + Key + Shown + Owned, V: Config + Owned> is Config {
   can_be_marked = V.can_be_marked
+
+  fn reaches_mark(edit seen: Set<Str>) -> Bool {
+    K.reaches_mark(edit seen) or V.reaches_mark(edit seen)
+  }
 
   spec fn priority_values(self, is_marked: Bool) -> [u8] {
     values_in_items(@keys(), false) + values_in_items(@values(), is_marked)

@@ -23,6 +23,10 @@ pub trait Config: Copy reads, builds {
   // Whether it's a u8, or a collection of them.
   internal const can_be_marked: Bool = false
 
+  // Whether a rule marks anything in this type. A type may hold itself, so this can't be a
+  // constant, and it passes over the records and variants that are in `seen`, by their full names.
+  internal reaches_mark(edit seen: Set<Str>) -> Bool uses nothing
+
   // The values of the priorities inside, in the order of their declarations.
   spec priority_values(self, is_marked: Bool) -> [u8]
 
@@ -148,6 +152,8 @@ fn joined(parent: Str, step: Str) -> Text {
 pub u8 is Config {
   can_be_marked = true
 
+  fn reaches_mark(edit _seen: Set<Str>) -> Bool { false }
+
   spec fn priority_values(self, is_marked: Bool) -> [u8] {
     if is_marked { [self] } else { [] }
   }
@@ -170,6 +176,8 @@ pub u8 is Config {
 }
 
 every Opaque is Config {
+  fn reaches_mark(edit _seen: Set<Str>) -> Bool { false }
+
   spec fn priority_values(self, _is_marked: Bool) -> [u8] { [] }
 
   spec fn rewrites_to(self, after: Self, _is_marked: Bool, _levels: Levels) -> Bool {
@@ -186,6 +194,15 @@ every Opaque is Config {
 // A field's own `where` gives it a refined type, so that's found here too.
 every wrapper of Config is Config {
   can_be_marked = wraps_markable<Self>()
+
+  fn reaches_mark(edit seen: Set<Str>) -> Bool {
+    if has_mark<Self> { return true }
+    for _<F> in Self {
+      if F.reaches_mark(edit seen) { return true }
+    }
+
+    false
+  }
 
   spec fn priority_values(self, is_marked: Bool) -> [u8] {
     var values: [u8] = []
@@ -228,6 +245,15 @@ every wrapper of Config is Config {
 }
 
 every record of Config is Config {
+  fn reaches_mark(edit seen: Set<Str>) -> Bool {
+    if not seen.add(Self.facts.full_name) { return false }
+    for part<F> in Self {
+      if marked_fields<Self>[part.index] or F.reaches_mark(edit seen) { return true }
+    }
+
+    false
+  }
+
   spec fn priority_values(self, _is_marked: Bool) -> [u8] {
     var values: [u8] = []
     for part in Self {
@@ -281,6 +307,17 @@ every record of Config is Config {
 }
 
 every variant of Config is Config {
+  fn reaches_mark(edit seen: Set<Str>) -> Bool {
+    if not seen.add(Self.facts.full_name) { return false }
+    for case in Self {
+      for _<F> in case {
+        if F.reaches_mark(edit seen) { return true }
+      }
+    }
+
+    false
+  }
+
   spec fn priority_values(self, _is_marked: Bool) -> [u8] {
     match self {
       for case(held) => {

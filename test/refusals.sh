@@ -25,8 +25,9 @@ END
   stet check > printed 2>&1
 }
 
+# Some of these types have no place for a priority either, which mustn't hide what's wrong with them.
 expect_refusal() {
-  if check_with "$1" || ! grep -qF "$2" printed; then
+  if check_with "$1" || ! grep -qF "$2" printed || grep -q 'has no priority' printed; then
     echo "Expected \"$2\" for: $1"
     cat printed
     exit 1

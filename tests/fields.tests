@@ -38,6 +38,9 @@ test "a mark may be on the field, on its type or on the record" {
     == "own_rule=1 named_type=2 narrowed=3 distinct_type=4 capitalized=5 record_rule=6"
 }
 
+// A section with no priorities only builds beside one that has some.
+const tick: Priority = 9
+
 data Lookalikes {
   priority: u8,
   ranged: u8 where it <= 0xff,
@@ -45,7 +48,7 @@ data Lookalikes {
 } where priority < 100, "is too high"
 
 test "a name, a range or another message isn't a mark" {
-  expect listed(Lookalikes { priority: 1, ranged: 2, grouping: 3 }) == ""
+  expect listed((tick, Lookalikes { priority: 1, ranged: 2, grouping: 3 })) == "0=9"
 }
 
 data Wrapped { pair: (u8, Priority), boxed: Box<Priority>, shared: Frozen<Uart> }
@@ -89,5 +92,5 @@ test "other values are passed over, and so is a type that says it's opaque" {
     spare: Spare { priority: 1 },
   }
 
-  expect listed(misc) == ""
+  expect listed((tick, misc)) == "0=9"
 }
