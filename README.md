@@ -173,7 +173,25 @@ The walk goes through records, tuples, variants, optionals, lists, arrays, maps,
 - Use a List in place of a slice or a Deque, and Text in place of Str inside a Map or a Set.
 - A Map's key has to print, since paths show it. Put one that doesn't, such as `[u8; 6]` or an optional, in a `data` record.
 
-Only what the record holds is checked. A `table`'s columns belong to its type, so **a `Priority` column isn't found**, and nothing warns of that. To check one, pass its values, as in `check(Irq.all.map(irq => irq.priority), 4)`.
+Only what the record holds is checked. A `table`'s columns belong to its type, so **a `Priority` column isn't found**, and nothing warns of that if the configuration has other priorities. To check one, pass its values, as in `check(Irq.all.map(irq => irq.priority), 4)`.
+
+### Keeping the marks
+A mark is part of a type, and Stet can leave it out of a type that it infers. That happens in a `var`, and where values of differently marked types share an array or a type parameter. Writing the type keeps the marks, and so does passing a whole record, or a tuple that isn't in a `var`.
+
+```stet
+data Board { a: Priority, b: Priority, c: u8 where it < 0xf0, "priority" }
+data Pair<T> { x: T, y: T }
+```
+
+| This loses its marks | This keeps them |
+|-|-|
+| `[board.a, board.c]` | `(board.a, board.c)`, or `levels: [Priority; 2] = [board.a, board.c]` |
+| `var pair = (board.a, board.b)` | `var pair: (Priority, Priority) = (board.a, board.b)` |
+| `Pair { x: board.a, y: board.c }` | `Pair<Priority> { x: board.a, y: board.c }` |
+
+If a configuration's type has no place for a priority, `check`, `spread`, `spread_around` and `find_fields` stop your build, saying that it "has no priority". That goes by the whole type, and never the value. So an empty list of priorities is accepted, as are an optional that's none, a variant in another case, and a section with no priorities beside one that has some. What's inside an `Opaque` type or a table's column isn't a place.
+
+**Losing only some of the marks isn't noticed.** `check((board.a, [board.b, board.c]), 4)` builds, and checks only `a`. The same goes for one misspelled mark among good ones. To see what's checked, look at what `find_fields` returns.
 
 ## What's proved
 For every value and width:
@@ -213,7 +231,7 @@ For `spread_around` alone:
 - The text of each field's path, and so that a path holds the field that you meant. Paths are compared with a hand-written model too, and no two fields share one, even with keys that print alike.
 - The text of what's printed, and which path and rule a `BrokenRule` names, for any type but `Link`.
 - That a mark's case doesn't matter, and that other messages aren't marks.
-- Which types are passed over, which types and marks are refused, and that those stop a build.
+- Which types are passed over, which types and marks are refused, and that those stop a build. That includes a type with no place for a priority.
 
 Your types' own rules are checked at run time, as the truncated or spread record is built. The exception is a claim that can't be run, such as one about every Int, which is left to your release's proofs.
 

@@ -2,6 +2,7 @@
 // the types that have none.
 
 import priorities { Config, Priority, check }
+import ./helpers { listed }
 
 data Board { a: Priority, b: Priority, c: u8 where it < 0xf0, "priority" }
 
@@ -23,11 +24,32 @@ fn expect_unchanged<T: Config + Equal>(config: T) {
 
 data Listed { levels: List<Priority> }
 data Sleep { wake: Priority? }
+data Vectors { levels: [Priority; 0] }
 type Mode = polled(period: u8) | interrupt(Priority)
 
 test "a place needn't have a priority in it" {
   expect_unchanged(Listed { levels: [] })
   expect_unchanged(Sleep { wake: none })
   expect_unchanged(Map<Priority, Text>())
+  expect_unchanged(Vectors { levels: [] })
   expect_unchanged(Mode.polled(0x41))
+}
+
+data Pair<T> { x: T, y: T }
+
+// These are README.md's. Each is beside a priority, since it wouldn't build by itself.
+test "marks that Stet leaves out of an inferred type aren't noticed beside others" {
+  var pair = (board.a, board.b)
+  expect listed((board.a, pair)) == "0=65"
+  expect listed((board.a, [board.b, board.c])) == "0=65"
+  expect listed((board.a, Pair { x: board.a, y: board.c })) == "0=65"
+}
+
+test "a written type keeps them, and so does a whole record" {
+  levels: [Priority; 2] = [board.a, board.c]
+  var whole = board
+  whole.b = 0x43
+  expect listed(levels) == "[0]=65 [1]=66"
+  expect listed(Pair<Priority> { x: board.a, y: board.c }) == "x=65 y=66"
+  expect listed(whole) == "a=65 b=67 c=66"
 }
