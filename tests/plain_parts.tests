@@ -1,7 +1,7 @@
 // A part whose type has no place for a priority isn't looked into, however large it is. If it were,
 // these would run out of time.
 
-import priorities { Priority, check, find_fields, spread, spread_around }
+import priorities { Config, Field, Priority, check, find_fields, spread, spread_around }
 
 data Channel { wave: Frozen<List<u8>>, priority: Priority }
 
@@ -52,4 +52,53 @@ test "nor do linked records pay for their buffers" {
   report = check(dma_chain(1000, 0x48), 4)
   expect report.collapses.is_empty()
   expect report.truncated == dma_chain(1000, 0x40)
+}
+
+// Each half is shared, so this takes little memory, but no walk of its bytes would ever end.
+type Endless = byte(u8) | halves(Frozen<Endless>, Frozen<Endless>)
+
+fn endless() -> Frozen<Endless> {
+  var whole = Frozen.of(Endless.byte(0x41))
+  for _ in 0..64 { whole = Frozen.of(Endless.halves(whole, whole)) }
+  whole
+}
+
+// The configuration has to have just one priority, of 0x41.
+fn expect_calls_end(config: any Config) {
+  [field] = find_fields(config) else panic("there should be one priority")
+  for after in [
+    check(config, 4).truncated,
+    spread(config, 4).spread,
+    spread_around(config, 4, [field.path]).spread,
+  ] {
+    expect find_fields(after) == [Field { path: field.path, value: 0x40 }]
+  }
+}
+
+data Section<T> { plain: T, priority: Priority }
+type Case<T> = idle | busy(T, Priority)
+
+// These are the shapes that can have a part with no place beside a part that has one.
+fn expect_passed_over<T: Config + Owned>(plain: T) {
+  level: Priority = 0x41
+  expect_calls_end(Section { plain, priority: level })
+  expect_calls_end((level, plain))
+  expect_calls_end(Case.busy(plain, level))
+  expect_calls_end(Map<Priority, T>.of_pairs([(level, plain)]))
+  expect_calls_end(Frozen.of(Section { plain, priority: level }))
+}
+
+data Holder<T> { held: T }
+type Named = distinct Holder<Frozen<Endless>>
+
+test "no call looks into a part that has no place, wherever it is and whatever its shape" {
+  plain = endless()
+  expect_passed_over(plain)
+  expect_passed_over(plain.value)
+  expect_passed_over(some(plain))
+  expect_passed_over([plain, plain])
+  expect_passed_over(List.filled(2, plain))
+  expect_passed_over(Map.of_pairs([(1, plain)]))
+  expect_passed_over(Box.of(plain))
+  expect_passed_over(Named(Holder { held: plain }))
 }
