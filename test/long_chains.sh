@@ -1,0 +1,46 @@
+#!/bin/sh
+# Runs long chains of large records through a built program. A test can't, since it isn't optimized
+# and takes more stack for each level.
+set -e
+package=$PWD
+app=$(mktemp -d)
+trap 'rm -rf "$app"' EXIT
+cd "$app"
+cp "$package/package.stet" .
+mkdir src
+cat > src/main.stet <<'END'
+import acme/priorities { Config, Priority, check, find_fields, spread, spread_around }
+
+type Buffer = [u8; 65_536]
+
+// `before` has priorities of 0x48, and `after` is the same with 0x40.
+fn show<T: Config + Equal>(before: T, after: T) {
+  fields = find_fields(before)
+  report = check(before, 4)
+  is_right = report.truncated == after
+    and report.collapses.is_empty()
+    and spread(before, 4).spread == after
+    and spread_around(before, 4, [fields[0].path]).spread == after
+  Console.print("{fields.size} {is_right}")
+}
+
+fn buffer_for(at: Int) -> Buffer { [u8.wrap(at); 65_536] }
+
+data Dma { buffer: Buffer, priority: Priority, next: Box<Dma>? }
+
+fn dma(length: Int, priority: Priority) -> Dma {
+  var chain = Dma { buffer: buffer_for(0), priority, next: none }
+  for at in 1..length { chain = Dma { buffer: buffer_for(at), priority, next: Box.of(chain) } }
+  chain
+}
+
+fn main() {
+  show(dma(400, 0x48), dma(400, 0x40))
+  show(dma(600, 0x48), dma(600, 0x40))
+}
+END
+stet add "$package" acme/priorities
+stet build
+printed=$(tmp/main)
+test "$printed" = "400 true
+600 true"
