@@ -34,13 +34,42 @@ fn dma(length: Int, priority: Priority) -> Dma {
   chain
 }
 
+// The buffer is in a section, which comes after the link.
+data Section { buffer: Buffer, priority: Priority }
+data Ruled { next: Frozen<Ruled>?, section: Section } where section.priority > 0
+
+fn ruled(length: Int, priority: Priority) -> Ruled {
+  var chain = Ruled { next: none, section: Section { buffer: buffer_for(0), priority } }
+  for at in 1..length {
+    chain = Ruled { next: Frozen.of(chain), section: Section { buffer: buffer_for(at), priority } }
+  }
+
+  chain
+}
+
+type Cases = end | link(Buffer, Priority, Box<Cases>)
+
+fn cases(length: Int, priority: Priority) -> Cases {
+  var chain = Cases.end
+  for at in 0..length { chain = Cases.link(buffer_for(at), priority, Box.of(chain)) }
+  chain
+}
+
 fn main() {
   show(dma(400, 0x48), dma(400, 0x40))
   show(dma(600, 0x48), dma(600, 0x40))
+
+  // These fill nine tenths of the stack, so they only fit if a level holds its record just once.
+  show(dma(920, 0x48), dma(920, 0x40))
+  show(ruled(920, 0x48), ruled(920, 0x40))
+  show(cases(920, 0x48), cases(920, 0x40))
 }
 END
 stet add "$package" acme/priorities
 stet build
 printed=$(tmp/main)
 test "$printed" = "400 true
-600 true"
+600 true
+920 true
+920 true
+920 true"
