@@ -45,6 +45,7 @@ Rules 8 to 11 are for `spread` and `spread_around` alike.
 - A path to hold has to be, byte for byte, the path of one priority in the configuration as it was written. A section, a collection, an unmarked byte or an optional that's none names no priority. The empty path names a configuration that is itself a priority.
 - The first path in the list that names no priority fails before anything else does. It's printed as it was given, with no newline added.
 - A place for a priority is a marked byte anywhere in the type, except inside an `Opaque` type or in a table's column. An array of no priorities, such as `[Priority; 0]`, counts as one, as an empty list does.
+- A part whose type has no place for a priority is copied without a look inside, so a Frozen one is still shared in the result. A shared Frozen that holds priorities is reported under each sharer's path.
 - A type that's refused for another reason gets that refusal's message, and not "has no priority".
 - A line for `Config` that skips a field stops the build, since the truncated record would lose that field's value.
 - So does a slice, a Deque, a Heap, a stored function, or a Map whose keys don't print.

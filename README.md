@@ -166,7 +166,7 @@ data Timer {
 } where update < 0xf0, "priority"                // marked by the record's rule, a range for one field
 ```
 
-The walk goes through records, tuples, variants, optionals, lists, arrays, maps, sets, Box and Frozen. It passes over the language's other numbers, text, paths, indexes and times. Anything that it can't look into stops your build, and so does a mark on what isn't a `u8`:
+The walk goes through records, tuples, variants, optionals, lists, arrays, maps, sets, Box and Frozen. It passes over the language's other numbers, text, paths, indexes and times, and any part whose type has no place for a priority. Anything that it can't look into stops your build, and so does a mark on what isn't a `u8`:
 
 - For a record with private fields, write `pub Uart is priorities.Config { may read, build }` beside it.
 - For a type that holds no priorities, write `pub Key is priorities.Opaque`. It's then copied without a look inside, so any priority that it does hold is missed. If the type is someone else's, declare a `distinct` type for it first.

@@ -47,6 +47,7 @@ pub data Wrapped {
   boxed: Box<Priority>,
   shared: Frozen<Priority>,
   bus: BusPriority,
+  wave: Frozen<List<u8>>,
 }
 
 // An optional, a Box and a Frozen can't have a `where`, so a mark only reaches them from outside.
@@ -61,6 +62,7 @@ pub data Lists {
 
 pub data Keyed {
   reserved: Set<u8> where it.size <= 16, "priority",
+  banned: Set<Priority>,
   lines: Map<u8, u8> where it.size <= 16, "priority",
   owners: Map<Priority, u8>,
   workers: Map<Text, Task>,
@@ -99,6 +101,7 @@ spec fn marked_in_slot(slot: Box<u8>?) -> [u8] {
 
 spec fn marked_in_keyed(keyed: Keyed) -> [u8] {
   keyed.reserved.keys()
+    + keyed.banned.keys()
     + keyed.lines.values()
     + keyed.owners.keys()
     + marked_in_tasks(keyed.workers.values())
@@ -149,6 +152,8 @@ pub fn only_a_broken_rule_fails(before: Controller, after: Controller, width: Wi
 
 proof fn walk_means_the_same(before: Controller, after: Controller, levels: Levels) {
   claim Config.rewrites_to(before, after, false, levels) == is_rewritten(before, after, levels)
+
+  maps_go_by_entries()
 }
 
 // Says what every part of `after` is. It's written out by hand too.
@@ -191,6 +196,7 @@ spec fn is_mode_rewritten(before: Mode, after: Mode, levels: Levels) -> Bool {
 
 spec fn is_wrapped_rewritten(before: Wrapped, after: Wrapped, levels: Levels) -> Bool {
   after.pair.0 == before.pair.0
+    and after.wave == before.wave
     and are_rewritten(marked_in_wrapped(before), marked_in_wrapped(after), levels)
 }
 
@@ -208,6 +214,7 @@ spec fn are_lists_rewritten(before: Lists, after: Lists, levels: Levels) -> Bool
 
 spec fn is_keyed_rewritten(before: Keyed, after: Keyed, levels: Levels) -> Bool {
   are_rewritten(before.reserved.keys(), after.reserved.keys(), levels)
+    and are_rewritten(before.banned.keys(), after.banned.keys(), levels)
     and after.lines.keys() == before.lines.keys()
     and are_rewritten(before.lines.values(), after.lines.values(), levels)
     and are_rewritten(before.owners.keys(), after.owners.keys(), levels)

@@ -149,6 +149,33 @@ fn joined(parent: Str, step: Str) -> Text {
   if parent.is_empty() { step } else { "{parent}.{step}" }
 }
 
+// Records, variants and maps pass over a part for which this is false, since it may be large or
+// shared. The other shapes have one type of part, so they're passed over as a whole.
+fn may_hold<T: Config>(is_marked: Bool) -> Bool { is_marked or has_place<T> }
+
+// These two take `may_hold` at its word, as the claims do the marks, so that a caller's release can
+// prove those for any type. proved.stet shows that nothing is missed, by a description of its own.
+spec fn values_in_part<T: Config>(value: T, is_marked: Bool) -> [u8] {
+  if may_hold<T>(is_marked) { value.priority_values(is_marked) } else { [] }
+}
+
+spec fn part_rewrites_to<T: Config>(value: T, after: T, is_marked: Bool, levels: Levels) -> Bool {
+  if may_hold<T>(is_marked) {
+    value.rewrites_to(after, is_marked, levels)
+  } else {
+    identical(after, value)
+  }
+}
+
+// If this `if` were in the record's own code, an unoptimized build would keep another copy of the
+// part on the stack for each level of a chain.
+fn rewritten_part<T: Config>(value: T, path: Str, is_marked: Bool, levels: Levels) -> T
+    fails BrokenRule {
+  from value
+
+  if may_hold<T>(is_marked) { value.rewritten(path, is_marked, levels) } else { value }
+}
+
 pub u8 is Config {
   can_be_marked = true
 
@@ -257,7 +284,7 @@ every record of Config is Config {
   spec fn priority_values(self, _is_marked: Bool) -> [u8] {
     var values: [u8] = []
     for part in Self {
-      values = values + self[part].priority_values(marked_fields<Self>[part.index])
+      values = values + values_in_part(self[part], marked_fields<Self>[part.index])
     }
 
     values
@@ -265,7 +292,7 @@ every record of Config is Config {
 
   spec fn rewrites_to(self, after: Self, _is_marked: Bool, levels: Levels) -> Bool {
     for part in Self {
-      if not self[part].rewrites_to(after[part], marked_fields<Self>[part.index], levels) {
+      if not part_rewrites_to(self[part], after[part], marked_fields<Self>[part.index], levels) {
         return false
       }
     }
@@ -274,28 +301,27 @@ every record of Config is Config {
   }
 
   fn collect(self, path: Str, _is_marked: Bool, edit found: List<Field>) {
-    for part in Self {
-      self[part].collect(
-        part_path(path, part.name, part.index),
-        marked_fields<Self>[part.index],
-        edit found,
-      )
+    for part<F> in Self {
+      is_marked = marked_fields<Self>[part.index]
+      if may_hold<F>(is_marked) {
+        self[part].collect(part_path(path, part.name, part.index), is_marked, edit found)
+      }
     }
   }
 
   fn narrow(self, _is_marked: Bool, _bounds: Bounds, edit by_value: [Bounds; 256]) {
-    for part in Self {
-      self[part].narrow(
-        marked_fields<Self>[part.index],
-        field_bounds<Self>[part.index],
-        edit by_value,
-      )
+    for part<F> in Self {
+      is_marked = marked_fields<Self>[part.index]
+      if may_hold<F>(is_marked) {
+        self[part].narrow(is_marked, field_bounds<Self>[part.index], edit by_value)
+      }
     }
   }
 
   fn rewritten(self, path: Str, _is_marked: Bool, levels: Levels) -> Self fails BrokenRule {
     Self {
-      for part => self[part].rewritten(
+      for part => rewritten_part(
+        self[part],
         part_path(path, part.name, part.index),
         marked_fields<Self>[part.index],
         levels,
@@ -322,7 +348,7 @@ every variant of Config is Config {
     match self {
       for case(held) => {
         var values: [u8] = []
-        for part in case { values = values + held[part].priority_values(false) }
+        for part in case { values = values + values_in_part(held[part], false) }
         values
       }
     }
@@ -333,7 +359,7 @@ every variant of Config is Config {
       for case(held) => {
         case(kept) = after else return false
         for part in case {
-          if not held[part].rewrites_to(kept[part], false, levels) { return false }
+          if not part_rewrites_to(held[part], kept[part], false, levels) { return false }
         }
 
         true
@@ -343,26 +369,31 @@ every variant of Config is Config {
 
   fn collect(self, path: Str, _is_marked: Bool, edit found: List<Field>) {
     match self {
-      for case(held) => for part in case {
-        held[part].collect(
-          case_path(path, case.name, case.size, part.name, part.index),
-          false,
-          edit found,
-        )
+      for case(held) => for part<F> in case {
+        if has_place<F> {
+          held[part].collect(
+            case_path(path, case.name, case.size, part.name, part.index),
+            false,
+            edit found,
+          )
+        }
       }
     }
   }
 
   fn narrow(self, _is_marked: Bool, _bounds: Bounds, edit by_value: [Bounds; 256]) {
     match self {
-      for case(held) => for part in case { held[part].narrow(false, unbounded, edit by_value) }
+      for case(held) => for part<F> in case {
+        if has_place<F> { held[part].narrow(false, unbounded, edit by_value) }
+      }
     }
   }
 
   fn rewritten(self, path: Str, _is_marked: Bool, levels: Levels) -> Self fails BrokenRule {
     match self {
       for case(held) => case {
-        for part => held[part].rewritten(
+        for part => rewritten_part(
+          held[part],
           case_path(path, case.name, case.size, part.name, part.index),
           false,
           levels,
