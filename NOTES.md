@@ -49,4 +49,4 @@ Rules 8 to 11 are for `spread` and `spread_around` alike.
 - A type that's refused for another reason gets that refusal's message, and not "has no priority".
 - A line for `Config` that skips a field stops the build, since the truncated record would lose that field's value.
 - So does a slice, a Deque, a Heap, a stored function, or a Map whose keys don't print.
-- There's no limit on a record's depth. README.md says what depth costs.
+- The package sets no limit on depth, but the stack and memory do. A chain's records have to fit on the stack together, or the program stops with "Depth". With an array of 65,536 bytes in each, that's about 1,000 in a built program, 500 in a test and 300 in `stet run`. Bytes in a List, a Box or a Frozen don't count. Memory grows with the square of the depth, to 1.1 GB for 4,000 levels through a Map. One flat List has neither limit, and README.md has more figures.

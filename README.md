@@ -235,4 +235,30 @@ For `spread_around` alone:
 
 Your types' own rules are checked at run time, as the truncated or spread record is built. The exception is a claim that can't be run, such as one about every Int, which is left to your release's proofs.
 
-A million priorities take about 0.4 seconds and 200 MB in a List, and 1 second and 260 MB in a Map. A check that fails costs about as much as one that succeeds, and so does a spread, even with all 256 values in use. Holding a thousand paths adds about a third to a spread's time. For a type that holds itself, time and memory grow with the square of its depth: 1,000 levels take about 40 MB, and 4,000 take 600 MB.
+## Time, memory and depth
+A million priorities take about 0.4 seconds and 200 MB in a List, and 1 second and 260 MB in a Map. A check that fails costs about as much as one that succeeds, and so does a spread, even with all 256 values in use. Holding a thousand paths adds about a third to a spread's time.
+
+A part that has no place for a priority is only copied, and a Frozen one stays shared. So 2,000 channels that share a wave of a million plain bytes take under 0.01 seconds and 2 MB. A shared Frozen that does hold priorities is walked and copied for each sharer, so give large plain data a Frozen of its own.
+
+For a type that holds itself, depth is limited by both the stack and memory.
+
+**The stack** is 64 MiB. Stet builds a record there before it goes into its Box, so a check or a spread needs room for every record in a chain at once, with its arrays. An unoptimized build needs two or three times that. Past the limit, the program stops with "Depth".
+
+| Linked records, each with | The longest chain, measured |
+|-|-|
+| An array of 65,536 bytes, from `stet build` or `stet release` | 1,000 |
+| The same, in `stet test` | 500 |
+| The same, in `stet run` or `stet build --dev` | 300 |
+| An array of 4,096 bytes, from `stet build` | 15,000 |
+
+To get round that, keep the bytes in a List, a Box or a Frozen, which take almost no stack. A chain of 10,000 with Lists of 65,536 bytes is checked in a second. Or build with a larger `--stack`: 256 MiB holds 4,000 of the first kind.
+
+**Memory and time** grow with the square of the depth, since each path spells out the whole way down. A List, an array or a Map also copies all that's below it at each level, plain bytes included.
+
+| Linked through | 1,000 small records | 4,000 |
+|-|-|-|
+| A Box | 8 MB | 130 MB and 0.1 seconds |
+| A List | 30 MB | 420 MB and 0.6 seconds |
+| A Map | 70 MB | 1.1 GB and 2 to 4 seconds |
+
+Those are for records with just a priority and a link called `next`, and other fields, names and keys change them. With 65,536 bytes in each record, a chain of 400 through a List takes 5 GB. So link large records through a Box, or keep their bytes in a Frozen. One flat List of the records has neither limit.
