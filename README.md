@@ -109,12 +109,28 @@ A move has the `value` as it was written, the `paths` of the fields that hold it
 | `BrokenBySpread` | The chosen placing breaks a rule that isn't a bound. No other is tried. | The `path` and the `rule`, picked as the check's are. |
 
 ### Which rules are bounds
-A bound is a `where` condition that compares one priority with constants, such as `it > 0`, `it >= ceiling`, `0x10 <= level < 0x80`, `it > 0 and it < 0x80`, or `it == 0x00`, which pins it. It may be on the priority's type, on a type that it refines, on its field, or on the record that has the field. It needn't be the mark. A value that several fields hold is kept within the bounds of them all.
+**A `where` condition is a bound just when all of it compares one priority with fixed numbers.**
+- It has only `<`, `<=`, `==`, `>=` and `>`, chained or joined by `and`. Each has the priority alone on one side, as `it` or a field's name, and a fixed number on the other.
+- A fixed number is an integer that's written out, or the size of a constant array or string. So is what's made from fixed numbers with `+ - * / % << >> & | ^`, `min`, `max`, `if` or a conversion such as `u8(…)`, and so is a `const` that's any of those. A character counts once it's made an integer.
 
-Any other rule is still checked, but doesn't steer the placing. That goes for `it != 0x50`, `receive < send` and `a > 0 and b > 0`, which is two bounds if you write a comma for the `and`. It also goes for these, which Stet doesn't report to a package as ranges:
-- A comparison with a constant that comes from a function call, a record or an array. A number, arithmetic such as `5 << 4`, and a `const` that's made of those are all fine.
-- A rule that doesn't compare `it` or a field directly with a number, such as `uart.priority > 0`, `level.value > 0` or `it is 1..=9`.
-- A type's `claim`.
+So `it > 0`, `0x10 <= level < 0x80` and `it > 0 and it < 5 << 4` are bounds, and so is `it == 0x00`, which pins a priority. A bound may be on the priority's type, on a type beneath that, on its field, or on the record that has the field. It needn't be the mark. A value that several fields hold is kept within the bounds of them all.
+
+Stet reports no other rule to a package as a range. Such a rule is still checked, but doesn't steer the placing, so the spread may fail with `BrokenBySpread`.
+
+| This isn't a bound | This is |
+|-|-|
+| `it < top`, with `const top: u8 = ~0x0f` | The same, with `const top: u8 = 0xff ^ 0x0f` |
+| `it >= least`, with `const least: u8 = 0x4f +% 1` | The same, with `0x4f + 1`, or `(0x4f + 1) % 0x100` if it may wrap |
+| `it >= 'P'` | `it >= u8('P')` |
+| A limit that comes from a function call, a record or an array's item | The number itself, or a `const` of it |
+| A size parameter, as in `data Board<ceiling> { adc: Priority where it >= ceiling }` | A type parameter: `data Board<Level> { adc: Level }`, given `type Managed = Priority where it >= 0x50` |
+| `adc: Bus where it >= Bus(0x50)`, with `type Bus = distinct Priority` | `adc: Bus`, with `type Bus = distinct Managed`. `Bus(0x50)` would only be fixed if `Bus` were a `distinct u8` |
+| `adc: Priority where it >= 0x50 and it != 0x80` | The first of two conditions: `adc: Kernel`, with `type Kernel = Priority where it >= 0x50, it != 0x80` |
+| `a > 0 and b > 0` | `a > 0, b > 0`, which is two bounds |
+| `it is 1..=9` | `1 <= it <= 9` |
+| `uart.priority > 0`, `level.value > 0`, or a type's `claim` | `it > 0`, on that priority's own field or type |
+
+A rule such as `it != 0x50` or `receive < send` can't be made a bound, though a spread keeps every order anyway.
 
 ### Holding some still
 Some priorities aren't yours to move, such as those that a radio stack or a bootloader sets. `spread_around` takes their paths, written as the check prints them, in any order and with any repeats. A held field is only truncated, and is never a move. The others give way, with the same bounds, steps and ties as in `spread`.
@@ -230,6 +246,7 @@ For `spread_around` alone:
 - The walk of other types, such as one that holds itself, has private fields or is `Opaque`. Generated controllers are compared with a hand-written model.
 - The text of each field's path, and so that a path holds the field that you meant. Paths are compared with a hand-written model too, and no two fields share one, even with keys that print alike.
 - The text of what's printed, and which path and rule a `BrokenRule` names, for any type but `Link`.
+- Which forms of rule are bounds.
 - That a mark's case doesn't matter, and that other messages aren't marks.
 - Which types are passed over, which types and marks are refused, and that those stop a build. That includes a type with no place for a priority.
 
