@@ -32,7 +32,8 @@ Rules 8 to 11 are for `spread` and `spread_around` alike.
 - A variant adds its case's name to a path, and then the value's name or position, unless it's the case's only value and has no name. An optional, a Box and a Frozen add nothing.
 - If several rules are broken, the failure names the first that's met, and a field's comes before its record's. In a Map, the keys' rules come first, then the values', and then keys that became equal.
 - A failure prints its rule's line, and then each group on a line of its own, with no newline at the end.
-- A failure's path shows a Map's key as it was written, even if that key is a priority.
+- Where `BrokenRule` or `BrokenBySpread` prints its rule, each line break in it, with the spaces and tabs around it, becomes one space. The failure's `rule` stays as it's written.
+- A failure's path shows a Map's key as it was written, even if that key is a priority. A key with a text of its own prints as that text, even if it has a line break.
 - A pattern on a failure names every field, or ends in `..`.
 - A placing gives each distinct value a level, a lower value a strictly lower one, within the bounds of every field that holds the value. A held value's level is the one that it truncates to. `spread` takes the one with the fewest steps from truncation, counting each value once. Among ties, it takes the higher level at the lowest value where they differ.
 - A bound only counts where there's a priority to bound, so one on an empty list's items, an optional that's none or a variant's other case doesn't. A rule on a collection's size is never a bound.

@@ -66,6 +66,8 @@ That's demo/broken_rule.stet, and it prints:
     0x00 (overcurrent) and 0x08 (pwm) collapse into 0x00
     0x40 (uart.receive) and 0x48 (uart.send) collapse into 0x40
 
+A rule that's wrapped in the source prints on one line, here and in a spread's failure. The `rule` itself stays as it's written.
+
 Catch the failure and print it, as that does. If it's logged, or ends `main`, Stet puts it on one line and cuts it at 1,000 bytes. To match it by a pattern, name all three fields or end with `..`, as in `BrokenRule { path, rule, .. }`.
 
 ## Spreading them out

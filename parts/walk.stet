@@ -83,7 +83,11 @@ BrokenRule is Shown {
 
 fn broken_rule_line(change: Str, path: Str, rule: Str) -> Text {
   subject = if path.is_empty() { "the configuration" } else { path }
-  "once it's {change}, {subject} breaks its rule `{rule}`"
+
+  // The rule may be wrapped in the source, and a script would take its second line for a group.
+  quoted = "`{rule}`"
+  unwrapped = quoted.lines().map(line => line.trim()).join(" ")
+  "once it's {change}, {subject} breaks its rule {unwrapped}"
 }
 
 // A type that holds no priorities, and so isn't looked into.
