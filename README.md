@@ -222,7 +222,7 @@ The search for a placing is proved by itself, at every width, for any distinct v
 - The run that it picks as crowded has no placing, and is the shortest and then the lowest such run.
 - The width that it calls narrowest has a placing, as long as eight bits do, and no narrower one has.
 
-The calls that take a configuration are proved for every value of one sample type, `Controller` in proved.stet, at every width. Your own types go through the same code, but aren't covered by these proofs. The sample has nested records, a tuple, a variant, an optional, lists, arrays, maps, sets, a Box, a Frozen and a distinct type, with marks on types, fields, collections and a record. The proofs compare each call with a description of that type that's written by hand. They're about calls that return, and assume Stet's model of maps and sets, which leaves out their hash tables.
+The calls that take a configuration are proved for every value of one sample type, `Controller` in proved.stet, at every width. Your own types go through the same code, but aren't covered by these proofs. The sample has nested records, a tuple, a variant, an optional, lists, arrays, maps, sets, a Box, a Frozen and a distinct type, with marks on types, fields, collections and a record, and plain parts that are passed over. The proofs compare each call with a description of that type that's written by hand. They're about calls that return, and assume Stet's model of maps and sets, which leaves out their hash tables.
 
 For `check`:
 - The values that are found are just those of the marked fields, in order.
@@ -249,6 +249,7 @@ For `spread_around` alone:
 - The text of each field's path, and so that a path holds the field that you meant. Paths are compared with a hand-written model too, and no two fields share one, even with keys that print alike.
 - The text of what's printed, and which path and rule a `BrokenRule` names, for any type but `Link`.
 - Which forms of rule are bounds.
+- That plain parts cost no more than a copy, and how long a chain can be.
 - That a mark's case doesn't matter, and that other messages aren't marks.
 - Which types are passed over, which types and marks are refused, and that those stop a build. That includes a type with no place for a priority.
 
