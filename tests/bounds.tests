@@ -164,6 +164,17 @@ test "a record can pin what an optional holds" {
   expect spread(Sleep { first: 0x41, wake: 0x40 }, 1) fails Crowded { narrowest: 2, .. }
 }
 
+type Low = Priority where it < 0x10
+type Idle = polled | interrupt(Low)
+data Vacant { levels: List<Low>, wake: Low?, idle: Idle, a: Priority, b: Priority }
+
+test "a bound only counts where there's a priority to bound" {
+  vacant = Vacant { levels: [], wake: none, idle: :polled, a: 0x00, b: 0x08 }
+  expect spread_out(vacant, 4).lines() == ["0x00 0x10", "0x08 (b) moves to 0x10"]
+  expect spread_out(Vacant { ..vacant, wake: 0x08 }, 4)
+    == "a width of 4 has no room for 0x00 (a) and 0x08 (wake, b); the narrowest that has is 5"
+}
+
 data Both { a: Priority, b: Priority } where a > 0 and b > 0
 
 test "a rule on two priorities isn't a bound" {

@@ -102,6 +102,31 @@ test "a key that's a priority is held by its position, and shows in a path as it
     == ["0x10 0x00 0x00 0x10", "0x11 (keys[1], [18]) moves to 0x00"]
 }
 
+data Sleep { reserved: Set<Priority>, wake: Priority }
+
+test "a set's item is held by its position, and the set keeps its order" {
+  sleep = Sleep { reserved: Set<Priority>.of([0x31, 0x50, 0x32]), wake: 0x3f }
+  expect holding(sleep, 4, ["reserved[0]"]).lines() == [
+    "0x30 0x60 0x40 0x50",
+    "0x32 (reserved[2]) moves to 0x40",
+    "0x3f (wake) moves to 0x50",
+    "0x50 (reserved[1]) moves to 0x60",
+  ]
+}
+
+data Bus { priority: Priority, children: List<Bus> = [] }
+
+test "a type that holds itself is spread, and its deepest field can be held" {
+  child = Bus { priority: 0x44, children: [Bus { priority: 0x48 }] }
+  root = Bus { priority: 0x40, children: [child] }
+  expect spread_out(root, 4).lines()[0] == "0x30 0x40 0x50"
+  expect holding(root, 4, ["children[0].children[0].priority"]).lines() == [
+    "0x20 0x30 0x40",
+    "0x40 (priority) moves to 0x20",
+    "0x44 (children[0].priority) moves to 0x30",
+  ]
+}
+
 type Fast = Priority where it >= 0x50, it > 0
 type Slow = Priority where it < 0xa0, it < 0xf0
 data Buses { adc: Fast, spi: Priority, usb: Priority, log: Priority, sd: Slow, tick: Priority }
@@ -201,4 +226,17 @@ test "where keys print alike, a value is held by its position, as the check prin
   expect holding(sources, 4, ["values[1]"]).lines()
     == ["0x30 0x40", "0x40 (values[0]) moves to 0x30"]
   expect spread_around(sources, 4, ["[dma1]"]) fails NoSuchPriority { path: "[dma1]" }
+}
+
+data Wrapping { unit: u8 }
+
+Wrapping is Shown {
+  fn text(self) -> Text { "dma\n{@unit}" }
+}
+
+test "a line break in a key's text stays in its path, and has to be in the path to hold" {
+  sources =
+    Map<Wrapping, Priority>.of_pairs([(Wrapping { unit: 1 }, 0x40), (Wrapping { unit: 2 }, 0x48)])
+  expect spread_around(sources, 4, ["[dma\n2]"]).spread.values() == [0x30, 0x40]
+  expect holding(sources, 4, ["[dma 2]"]) == "there's no priority at `[dma 2]`"
 }

@@ -3,6 +3,7 @@
 
 import priorities { Config, Priority, check }
 import ./helpers { listed }
+import ./plain_uart
 
 data Board { a: Priority, b: Priority, c: u8 where it < 0xf0, "priority" }
 
@@ -52,4 +53,26 @@ test "a written type keeps them, and so does a whole record" {
   expect listed(levels) == "[0]=65 [1]=66"
   expect listed(Pair<Priority> { x: board.a, y: board.c }) == "x=65 y=66"
   expect listed(whole) == "a=65 b=67 c=66"
+}
+
+data Uart { level: Priority }
+data Serial { debug: plain_uart.Uart, modem: Uart }
+data SerialBoard { tick: Priority, serial: Serial }
+
+test "a plain record doesn't hide the place in another module's record of the same name" {
+  serial = Serial { debug: plain_uart.Uart { level: 0x43 }, modem: Uart { level: 0x42 } }
+  config = SerialBoard { tick: 0x41, serial }
+  expect groups(config) == ["0x41 (tick) and 0x42 (serial.modem.level) collapse into 0x40"]
+  expect check(config, 4).truncated.serial.debug.level == 0x43
+}
+
+table Irq | priority: Priority {
+  uart    | 0x41
+  spi     | 0x42
+}
+
+test "a table's column is checked by passing its values, as README.md advises" {
+  column = Irq.all.map(irq => irq.priority)
+  expect check(column, 4).truncated == [0x40, 0x40]
+  expect groups(column) == ["0x41 ([0]) and 0x42 ([1]) collapse into 0x40"]
 }

@@ -1,7 +1,8 @@
 // A number, a text or a time holds no priority, so it mustn't stop a record from being checked.
 
-import priorities { Config, Field, Priority, check, find_fields }
+import priorities { Config, Field, Opaque, Priority, check, find_fields, spread }
 import time
+import ./helpers { holding }
 
 data Uart { name: Literal, started: MonotonicTime, priority: Priority }
 
@@ -46,4 +47,17 @@ test "so are a path and an address" {
 
 test "each of its times is passed over" (period: Duration, built: Moment, nanos: Int) {
   expect_passed_over((period, built, Clock.monotonic(), time.Timestamp.from_nanos(nanos)))
+}
+
+data Vendor { level: Priority }
+Vendor is Opaque
+
+data VendorBoard { vendor: Vendor, a: Priority, b: Priority }
+
+test "a priority inside an opaque record isn't spread, and can't be held" {
+  board = VendorBoard { vendor: Vendor { level: 0x44 }, a: 0x40, b: 0x48 }
+  result = spread(board, 4)
+  expect result.moves.map(move => "{move}") == ["0x48 (b) moves to 0x50"]
+  expect result.spread.vendor.level == 0x44
+  expect holding(board, 4, ["vendor.level"]) == "there's no priority at `vendor.level`"
 }

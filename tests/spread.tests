@@ -114,3 +114,12 @@ test "a rule of the whole configuration is worded as the check's is" {
   expect spread_out(Gap { low: 0x40, high: 0x48 }, 4)
     == "once it's spread, the configuration breaks its rule `Int(high) - low < 0x10`"
 }
+
+data Unreserved { a: Priority, b: Priority where it != 0x80 }
+
+test "the narrowest width that has room may still break a rule that isn't a bound" {
+  pair = Unreserved { a: 0x40, b: 0x48 }
+  expect spread_out(pair, 0)
+    == "a width of 0 has no room for 2 distinct priorities; the narrowest that has is 1"
+  expect spread_out(pair, 1) == "once it's spread, b breaks its rule `it != 0x80`"
+}
