@@ -10,6 +10,7 @@ import time
 import type_parts { Array, Optional, Refused, Rule, Unmet }
 
 part parts/truncation, parts/collapses, parts/marks, parts/walk, parts/collections, parts/keyed
+part parts/paths
 part parts/bounds, parts/holding, parts/placing, parts/spreading
 
 pub data Report<T> { truncated: T, collapses: List<Collapse> }

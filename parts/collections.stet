@@ -110,7 +110,7 @@ spec fn breaks_a_rule<T: Config>(item: T, is_marked: Bool, levels: Levels) -> Bo
 fn collect_items<T: Config>(items: [T], path: Str, is_marked: Bool, edit found: List<Field>) {
   claim values_of(found) == values_of(old found) + values_in_items(items, is_marked)
 
-  for at, item in items { item.collect("{path}[{at}]", is_marked, edit found) }
+  for at, item in items { item.collect(item_path(path, at), is_marked, edit found) }
 }
 
 fn narrow_items<T: Config>(items: [T], is_marked: Bool, edit by_value: [Bounds; 256]) {
@@ -157,7 +157,7 @@ fn rewrite_items<T: Config>(items: [T], edit out: [T], path: Str, is_marked: Boo
       identical(out[..at], items[..at])
     }
 
-    out[at] = item.rewritten("{path}[{at}]", is_marked, levels)
+    out[at] = item.rewritten(item_path(path, at), is_marked, levels)
     proof one_more_item(out, at, is_marked)
     proof one_more_item(items, at, is_marked)
   }

@@ -47,9 +47,7 @@ pub Map<K: Config + Key + Shown + Owned, V: Config + Owned> is Config {
   }
 
   fn collect(self, path: Str, is_marked: Bool, edit found: List<Field>) {
-    if has_place<K> {
-      collect_items(@keys(), joined(path, "keys"), false, edit found)
-    }
+    if has_place<K> { collect_items(@keys(), keys_path(path), false, edit found) }
 
     if may_hold<V>(is_marked) { collect_values(self, path, is_marked, edit found) }
   }
@@ -66,7 +64,7 @@ pub Map<K: Config + Key + Shown + Owned, V: Config + Owned> is Config {
     // V.
     var keys = @keys(), values = @values()
     if has_place<K> {
-      rewrite_items(@keys(), edit keys, joined(path, "keys"), false, levels)
+      rewrite_items(@keys(), edit keys, keys_path(path), false, levels)
     }
 
     if may_hold<V>(is_marked) { rewrite_values(self, edit values, path, is_marked, levels) }
@@ -204,31 +202,6 @@ fn zipped<K: Key + Copy + Owned, V: Copy + Owned>(keys: [K], values: [V]) -> Map
   }
 
   map
-}
-
-// A map's values go by their keys. But a key's type may print as it likes, so they go by their
-// positions if those paths wouldn't tell them apart.
-fn value_paths<K: Shown + Copy>(parent: Str, keys: [K]) -> List<Text> {
-  claim result.size == keys.size
-
-  // A list of one key prints with its brackets, and quotes a text.
-  by_key = keys.map(key => "{parent}{[key]}")
-  if are_told_apart(by_key) { return by_key }
-
-  values = joined(parent, "values")
-  List.filled_by(keys.size, at => "{values}[{at}]")
-}
-
-// Whether no path starts with another, so that they still differ whatever steps are added to them.
-fn are_told_apart(paths: [Text]) -> Bool {
-  // In sorted order, the paths that start with one come right after it.
-  var sorted = paths.map(path => path[..])
-  sorted.sort()
-  for at in 1..sorted.size {
-    if sorted[at].starts_with(sorted[at - 1]) { return false }
-  }
-
-  true
 }
 
 fn merged_keys(path: Str) -> BrokenRule { BrokenRule { path, rule: "no two keys are equal" } }

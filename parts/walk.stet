@@ -138,21 +138,6 @@ spec fn all_stay(values: [u8], levels: Levels) -> Bool {
   every value in values { level_of(value, levels) == value }
 }
 
-// A tuple's parts have no names, so they go by their positions.
-fn part_path(parent: Str, name: Str, index: Int) -> Text {
-  if name.is_empty() { joined(parent, "{index}") } else { joined(parent, name) }
-}
-
-// A case's only value needs no step of its own, unless it has a name.
-fn case_path(parent: Str, case: Str, case_size: Int, name: Str, index: Int) -> Text {
-  path = joined(parent, case)
-  if case_size == 1 and name.is_empty() { path } else { part_path(path, name, index) }
-}
-
-fn joined(parent: Str, step: Str) -> Text {
-  if parent.is_empty() { step } else { "{parent}.{step}" }
-}
-
 // Records, variants and maps pass over a part for which this is false, since it may be large or
 // shared. The other shapes have one type of part, so they're passed over as a whole.
 fn may_hold<T: Config>(is_marked: Bool) -> Bool { is_marked or has_place<T> }
