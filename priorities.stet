@@ -9,8 +9,14 @@ must only panic explicitly
 import time
 import type_parts { Array, Optional, Refused, Rule, Unmet }
 
-part parts/truncation, parts/collapses, parts/marks, parts/walk, parts/collections, parts/keyed
-part parts/paths
+// Truncating and grouping plain values.
+part parts/truncation, parts/collapses
+
+// The walk, which finds and rewrites the priorities in any type.
+part parts/walk, parts/collections, parts/keyed, parts/opaque
+part parts/marks, parts/paths, parts/levels, parts/broken_rules
+
+// Choosing a spread's levels.
 part parts/bounds, parts/holding, parts/placing, parts/spreading
 
 pub data Report<T> { truncated: T, collapses: List<Collapse> }

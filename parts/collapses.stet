@@ -116,6 +116,8 @@ proof fn levels_never_collapse(fields: [Field], width: Width) {
   }
 }
 
+spec fn values_of(fields: [Field]) -> [u8] { fields.map(field => field.value) }
+
 spec fn have_values(priorities: [DistinctPriority], values: [u8]) -> Bool {
   priorities.all(priority => values.has(priority.value))
     and values.all(value => priorities.any(priority => priority.value == value))

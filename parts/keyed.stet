@@ -203,5 +203,3 @@ fn zipped<K: Key + Copy + Owned, V: Copy + Owned>(keys: [K], values: [V]) -> Map
 
   map
 }
-
-fn merged_keys(path: Str) -> BrokenRule { BrokenRule { path, rule: "no two keys are equal" } }

@@ -1,4 +1,4 @@
-// What a spread reports: the values that it moved, or why it couldn't.
+// What a spread reports: the values that it moved, or why there's no room for them.
 
 part of priorities
 
@@ -12,9 +12,6 @@ pub data TooMany { width: Width, count: Int, narrowest: Width }
 // shortest run of neighbors that has none even by itself. `narrowest` is for the whole
 // configuration.
 pub data Crowded { width: Width, priorities: List<DistinctPriority>, narrowest: Width }
-
-// The placing that was chosen breaks a rule that isn't a bound. Its fields are as a BrokenRule's.
-pub data BrokenBySpread { path: Text, rule: Text }
 
 Move is Shown {
   fn text(self) -> Text {
@@ -30,10 +27,6 @@ TooMany is Shown {
 
 Crowded is Shown {
   fn text(self) -> Text { no_room_line(@width, listed(@priorities), @narrowest) }
-}
-
-BrokenBySpread is Shown {
-  fn text(self) -> Text { broken_rule_line("spread", @path, @rule) }
 }
 
 fn no_room_line(width: Width, what: Str, narrowest: Width) -> Text {

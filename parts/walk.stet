@@ -1,19 +1,8 @@
-// Goes through a configuration without knowing its type.
+// Goes through a configuration without knowing its type. This has the trait, and how a byte, an
+// opaque type, a wrapper, a record and a variant meet it. collections.stet and keyed.stet have the
+// rest.
 
 part of priorities
-
-// Which level the walk gives each value: the one that it truncates to, or the one in a table.
-internal type Levels = truncated(Width) | placed([u8; 256])
-
-internal fn level_of(value: u8, levels: Levels) -> u8 {
-  // The walk's claims share this with its code, so it has a claim of its own.
-  claim if levels is :truncated(width) { result == truncate(value, width) }
-
-  match levels {
-    :truncated(width) => truncate(value, width)
-    :placed(by_value) => by_value[value]
-  }
-}
 
 // A type that can be searched for priorities. Most need no line for this, since they meet it by
 // their shape. In each member, `is_marked` says whether a rule has marked this value as a priority.
@@ -66,76 +55,6 @@ pub trait Config: Copy reads, builds {
 // Whether `after` is this value with its priorities truncated, and all else as it was.
 pub spec fn Config.truncates_to(self, after: Self, is_marked: Bool, width: Width) -> Bool {
   @rewrites_to(after, is_marked, :truncated(width))
-}
-
-// Truncation made a value that its own type doesn't allow. `path` is empty for the whole
-// configuration, and `rule` is the condition as it's written. `collapses` has every group in the
-// configuration, whether or not it broke the rule. The walk leaves it empty, for `check` to fill.
-pub data BrokenRule { path: Text, rule: Text, collapses: List<Collapse> = [] }
-
-BrokenRule is Shown {
-  fn text(self) -> Text {
-    var lines = broken_rule_line("truncated", @path, @rule)
-    for collapse in @collapses { lines.add("\n{collapse}") }
-    lines
-  }
-}
-
-fn broken_rule_line(change: Str, path: Str, rule: Str) -> Text {
-  subject = if path.is_empty() { "the configuration" } else { path }
-
-  // The rule may be wrapped in the source, and a script would take its second line for a group.
-  quoted = "`{rule}`"
-  unwrapped = quoted.lines().map(line => line.trim()).join(" ")
-  "once it's {change}, {subject} breaks its rule {unwrapped}"
-}
-
-// A type that holds no priorities, and so isn't looked into.
-pub trait Opaque {}
-
-Bool is Opaque
-Char is Opaque
-Int is Opaque
-i8 is Opaque
-i16 is Opaque
-i32 is Opaque
-i128 is Opaque
-u16 is Opaque
-u32 is Opaque
-u64 is Opaque
-F32 is Opaque
-F64 is Opaque
-Str is Opaque
-Text is Opaque
-Literal is Opaque
-Path is Opaque
-Url is Opaque
-Duration is Opaque
-Moment is Opaque
-MonotonicTime is Opaque
-time.Timestamp is Opaque
-
-every Decimal is Opaque {}
-every Index is Opaque {}
-
-spec fn values_of(fields: [Field]) -> [u8] { fields.map(field => field.value) }
-
-spec fn levels_of(values: [u8], levels: Levels) -> [u8] {
-  values.map(value => level_of(value, levels))
-}
-
-spec fn truncate_each(values: [u8], width: Width) -> [u8] {
-  values.map(value => truncate(value, width))
-}
-
-// Whether truncation would change none of the values.
-spec fn all_fit(values: [u8], width: Width) -> Bool {
-  every value in values { truncate(value, width) == value }
-}
-
-// Whether each of the values is its own level.
-spec fn all_stay(values: [u8], levels: Levels) -> Bool {
-  every value in values { level_of(value, levels) == value }
 }
 
 // Records, variants and maps pass over a part for which this is false, since it may be large or
@@ -191,6 +110,7 @@ pub u8 is Config {
   }
 }
 
+// The first block that fits a type answers for it, so this has to come before those for shapes.
 every Opaque is Config {
   fn reaches_mark(edit _seen: Set<Str>) -> Bool { false }
 
