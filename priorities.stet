@@ -14,7 +14,7 @@ part parts/truncation, parts/collapses
 
 // The walk, which finds and rewrites the priorities in any type.
 part parts/walk, parts/collections, parts/keyed, parts/opaque
-part parts/marks, parts/paths, parts/levels, parts/broken_rules
+part parts/marks, parts/places, parts/paths, parts/levels, parts/broken_rules
 
 // Choosing a spread's levels.
 part parts/bounds, parts/holding, parts/placing, parts/spreading

@@ -38,23 +38,23 @@ pub Map<K: Config + Key + Shown + Owned, V: Config + Owned> is Config {
   }
 
   spec fn priority_values(self, is_marked: Bool) -> [u8] {
-    values_in_side(@keys(), false) + values_in_side(@values(), is_marked)
+    values_in_part(@keys(), false) + values_in_part(@values(), is_marked)
   }
 
   spec fn rewrites_to(self, after: Self, is_marked: Bool, levels: Levels) -> Bool {
-    side_rewrites_to(@keys(), after.keys(), false, levels)
-      and side_rewrites_to(@values(), after.values(), is_marked, levels)
+    part_rewrites_to(@keys(), after.keys(), false, levels)
+      and part_rewrites_to(@values(), after.values(), is_marked, levels)
   }
 
   fn collect(self, path: Str, is_marked: Bool, edit found: List<Field>) {
-    if has_place<K> { collect_items(@keys(), keys_path(path), false, edit found) }
+    if may_hold<List<K>>(false) { collect_items(@keys(), keys_path(path), false, edit found) }
 
-    if may_hold<V>(is_marked) { collect_values(self, path, is_marked, edit found) }
+    if may_hold<List<V>>(is_marked) { collect_values(self, path, is_marked, edit found) }
   }
 
   fn narrow(self, is_marked: Bool, _bounds: Bounds, edit by_value: [Bounds; 256]) {
-    if has_place<K> { narrow_items(@keys(), false, edit by_value) }
-    if may_hold<V>(is_marked) { narrow_items(@values(), is_marked, edit by_value) }
+    if may_hold<List<K>>(false) { narrow_items(@keys(), false, edit by_value) }
+    if may_hold<List<V>>(is_marked) { narrow_items(@values(), is_marked, edit by_value) }
   }
 
   fn rewritten(self, path: Str, is_marked: Bool, levels: Levels) -> Self fails BrokenRule {
@@ -63,45 +63,13 @@ pub Map<K: Config + Key + Shown + Owned, V: Config + Owned> is Config {
     // Editing these in place keeps their sizes, which a caller's release has to see for any K and
     // V.
     var keys = @keys(), values = @values()
-    if has_place<K> {
+    if may_hold<List<K>>(false) {
       rewrite_items(@keys(), edit keys, keys_path(path), false, levels)
     }
 
-    if may_hold<V>(is_marked) { rewrite_values(self, edit values, path, is_marked, levels) }
+    if may_hold<List<V>>(is_marked) { rewrite_values(self, edit values, path, is_marked, levels) }
     proof no_other_map(self, keys, values, is_marked, levels)
     zipped(keys, values) else fail merged_keys(path)
-  }
-}
-
-// A map's keys are one side of it, and its values the other. Each is passed over as a part is.
-spec fn values_in_side<T: Config>(items: [T], is_marked: Bool) -> [u8] {
-  if may_hold<T>(is_marked) { values_in_items(items, is_marked) } else { [] }
-}
-
-spec fn side_rewrites_to<T: Config>(
-  items: [T],
-  after: [T],
-  is_marked: Bool,
-  levels: Levels,
-) -> Bool {
-  if may_hold<T>(is_marked) {
-    items_rewrite_to(items, after, is_marked, levels)
-  } else {
-    identical(after, items)
-  }
-}
-
-spec fn side_rewrites_only_to<T: Config>(
-  items: [T],
-  done: [T],
-  is_marked: Bool,
-  levels: Levels,
-) -> Bool {
-  if may_hold<T>(is_marked) {
-    done.size == items.size
-      and every i, item in items { rewrites_only_to(item, done[i], is_marked, levels) }
-  } else {
-    identical(done, items)
   }
 }
 
@@ -113,8 +81,14 @@ proof fn no_other_map<K: Config + Key + Shown + Owned, V: Config + Owned>(
   is_marked: Bool,
   levels: Levels,
 ) {
-  require side_rewrites_only_to(map.keys(), keys, false, levels)
-  require side_rewrites_only_to(map.values(), values, is_marked, levels)
+  require every after: List<K> {
+    if part_rewrites_to(map.keys(), after, false, levels) { identical(keys, after) }
+  }
+
+  require every after: List<V> {
+    if part_rewrites_to(map.values(), after, is_marked, levels) { identical(values, after) }
+  }
+
   claim every after: Map<K, V> {
     if map.rewrites_to(after, is_marked, levels) {
       identical(keys, after.keys())

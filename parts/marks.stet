@@ -56,25 +56,6 @@ fn find_marked_fields<R: record of Config>() -> List<Bool> fails Refused {
   marked
 }
 
-// Whether the type has a place for a priority, without a mark from outside it.
-const has_place<T: Config>: Bool = find_place<T>()
-
-fn find_place<T: Config>() -> Bool {
-  var seen = Set<Str>()
-  T.reaches_mark(edit seen)
-}
-
-// Naming this stops the build if T has no place. Such a configuration would pass every check.
-const must_have_place<T: Config>: () = refuse_if_no_place<T>()
-
-fn refuse_if_no_place<T: Config>() fails Refused {
-  if not has_place<T> {
-    fail Refused {
-      message: "This configuration's type has no priority. Check its marks, and write the type out, since one that's inferred can lose them.",
-    }
-  }
-}
-
 // If such a mark were ignored, the designer would take an unchecked priority for a safe one.
 fn not_a_byte(name: Str) -> Refused {
   Refused {

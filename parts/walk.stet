@@ -57,33 +57,6 @@ pub spec fn Config.truncates_to(self, after: Self, is_marked: Bool, width: Width
   @rewrites_to(after, is_marked, :truncated(width))
 }
 
-// Records, variants and maps pass over a part for which this is false, since it may be large or
-// shared. The other shapes have one type of part, so they're passed over as a whole.
-fn may_hold<T: Config>(is_marked: Bool) -> Bool { is_marked or has_place<T> }
-
-// These two take `may_hold` at its word, as the claims do the marks, so that a caller's release can
-// prove those for any type. proved.stet shows that nothing is missed, by a description of its own.
-spec fn values_in_part<T: Config>(value: T, is_marked: Bool) -> [u8] {
-  if may_hold<T>(is_marked) { value.priority_values(is_marked) } else { [] }
-}
-
-spec fn part_rewrites_to<T: Config>(value: T, after: T, is_marked: Bool, levels: Levels) -> Bool {
-  if may_hold<T>(is_marked) {
-    value.rewrites_to(after, is_marked, levels)
-  } else {
-    identical(after, value)
-  }
-}
-
-// If this `if` were in the record's own code, an unoptimized build would keep another copy of the
-// part on the stack for each level of a chain.
-fn rewritten_part<T: Config>(value: T, path: Str, is_marked: Bool, levels: Levels) -> T
-    fails BrokenRule {
-  from value
-
-  if may_hold<T>(is_marked) { value.rewritten(path, is_marked, levels) } else { value }
-}
-
 pub u8 is Config {
   can_be_marked = true
 
@@ -279,7 +252,7 @@ every variant of Config is Config {
   fn collect(self, path: Str, _is_marked: Bool, edit found: List<Field>) {
     match self {
       for case(held) => for part<F> in case {
-        if has_place<F> {
+        if may_hold<F>(false) {
           held[part].collect(
             case_path(path, case.name, case.size, part.name, part.index),
             false,
@@ -293,7 +266,7 @@ every variant of Config is Config {
   fn narrow(self, _is_marked: Bool, _bounds: Bounds, edit by_value: [Bounds; 256]) {
     match self {
       for case(held) => for part<F> in case {
-        if has_place<F> { held[part].narrow(false, unbounded, edit by_value) }
+        if may_hold<F>(false) { held[part].narrow(false, unbounded, edit by_value) }
       }
     }
   }
