@@ -7,13 +7,13 @@ must be proved
 must only panic explicitly
 
 import time
-import type_parts { Array, Optional, Refused, Rule, Unmet }
+import type_parts { Array, Optional, Refused, Rule, Slice, Unmet }
 
 // Truncating and grouping plain values.
 part parts/truncation, parts/collapses
 
 // The walk, which finds and rewrites the priorities in any type.
-part parts/walk, parts/collections, parts/keyed, parts/opaque
+part parts/walk, parts/collections, parts/keyed, parts/items, parts/opaque
 part parts/marks, parts/places, parts/paths, parts/levels, parts/broken_rules
 
 // Choosing a spread's levels.

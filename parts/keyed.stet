@@ -1,4 +1,4 @@
-// Maps and sets. Their keys may hold priorities too, and truncation can make two keys equal. That
+// Maps and sets. Their keys may hold priorities too, and new levels can make two keys equal. That
 // would drop an entry, so it's reported as a broken rule.
 
 part of priorities
@@ -15,7 +15,7 @@ pub Set<K: Config + Key + Owned> is Config {
   }
 
   fn collect(self, path: Str, is_marked: Bool, edit found: List<Field>) {
-    collect_items(@keys(), path, is_marked, edit found)
+    collect_items(@keys()[..], at => item_path(path, at), is_marked, edit found)
   }
 
   fn narrow(self, is_marked: Bool, _bounds: Bounds, edit by_value: [Bounds; 256]) {
@@ -47,9 +47,15 @@ pub Map<K: Config + Key + Shown + Owned, V: Config + Owned> is Config {
   }
 
   fn collect(self, path: Str, is_marked: Bool, edit found: List<Field>) {
-    if may_hold<List<K>>(false) { collect_items(@keys(), keys_path(path), false, edit found) }
+    if may_hold<List<K>>(false) {
+      parent = keys_path(path)
+      collect_items(@keys()[..], at => item_path(parent, at), false, edit found)
+    }
 
-    if may_hold<List<V>>(is_marked) { collect_values(self, path, is_marked, edit found) }
+    if may_hold<List<V>>(is_marked) {
+      paths = value_paths(path, @keys())
+      collect_items(self, at => paths[at], is_marked, edit found)
+    }
   }
 
   fn narrow(self, is_marked: Bool, _bounds: Bounds, edit by_value: [Bounds; 256]) {
@@ -64,13 +70,29 @@ pub Map<K: Config + Key + Shown + Owned, V: Config + Owned> is Config {
     // V.
     var keys = @keys(), values = @values()
     if may_hold<List<K>>(false) {
-      rewrite_items(@keys(), edit keys, keys_path(path), false, levels)
+      parent = keys_path(path)
+      rewrite_items(@keys()[..], edit keys, at => item_path(parent, at), false, levels)
     }
 
     if may_hold<List<V>>(is_marked) { rewrite_values(self, edit values, path, is_marked, levels) }
     proof no_other_map(self, keys, values, is_marked, levels)
     zipped(keys, values) else fail merged_keys(path)
   }
+}
+
+// If these lines were in Map's own `rewritten`, a chain that's linked through maps would keep one
+// more of its records on the stack.
+fn rewrite_values<K: Key + Shown + Copy, V: Config + Owned>(
+  map: Map<K, V>,
+  edit out: [V],
+  path: Str,
+  is_marked: Bool,
+  levels: Levels,
+) fails BrokenRule {
+  require out.size == map.size
+
+  paths = value_paths(path, map.keys())
+  rewrite_items(map, edit out, at => paths[at], is_marked, levels)
 }
 
 // If any map is a rewriting of this one, it has these keys and values, so the keys are distinct.
@@ -95,67 +117,6 @@ proof fn no_other_map<K: Config + Key + Shown + Owned, V: Config + Owned>(
         and identical(values, after.values())
         and keys.all_distinct(key => key)
     }
-  }
-}
-
-fn collect_values<K: Key + Shown + Copy, V: Config + Owned>(
-  map: Map<K, V>,
-  path: Str,
-  is_marked: Bool,
-  edit found: List<Field>,
-) {
-  claim values_of(found) == values_of(old found) + values_in_items(map.values(), is_marked)
-
-  paths = value_paths(path, map.keys())
-  for at in 0..map.size {
-    invariant values_of(found)
-      == values_of(old found) + values_in_items(map.values()[..at], is_marked)
-
-    map.value_at(at).collect(paths[at], is_marked, edit found)
-    proof one_more_item(map.values(), at, is_marked)
-  }
-}
-
-// Writes the map's rewritten values to `out`.
-fn rewrite_values<K: Key + Shown + Copy, V: Config + Owned>(
-  map: Map<K, V>,
-  edit out: [V],
-  path: Str,
-  is_marked: Bool,
-  levels: Levels,
-) fails BrokenRule {
-  require out.size == map.size
-
-  spec before = values_in_items(map.values(), is_marked)
-
-  claim if succeeds { values_in_items(out, is_marked) == levels_of(before, levels) }
-
-  claim if all_stay(before, levels) { succeeds and identical(out, map.values()) }
-  claim if succeeds { items_rewrite_to(map.values(), out, is_marked, levels) }
-  claim if succeeds {
-    every i, value in map.values() { rewrites_only_to(value, out[i], is_marked, levels) }
-  }
-
-  claim if fails {
-    any value in map.values() { breaks_a_rule(value, is_marked, levels) }
-  }
-
-  paths = value_paths(path, map.keys())
-  for at in 0..map.size {
-    // Each value that's done is a rewriting of the original, and the only one.
-    invariant every i in 0..at {
-      map.values()[i].rewrites_to(out[i], is_marked, levels)
-        and rewrites_only_to(map.values()[i], out[i], is_marked, levels)
-    }
-
-    // The values that are done hold the priorities' levels, as in `rewrite_items`.
-    invariant values_in_items(out[..at], is_marked)
-      == levels_of(values_in_items(map.values()[..at], is_marked), levels)
-    invariant if all_stay(before, levels) { identical(out[..at], map.values()[..at]) }
-
-    out[at] = map.value_at(at).rewritten(paths[at], is_marked, levels)
-    proof one_more_item(out, at, is_marked)
-    proof one_more_item(map.values(), at, is_marked)
   }
 }
 
