@@ -26,8 +26,10 @@ pub data Spread<T> { spread: T, moves: List<Move> }
 // priorities whose order that loses. It fails if the truncated values break a rule of the
 // configuration's own types, and the failure then has the same groups.
 pub fn check<T: Config>(config: T, width: Width) -> Report<T> fails BrokenRule {
+  spec before = config.priority_values(false)
+
   claim if succeeds {
-    result.truncated.priority_values(false) == truncate_each(config.priority_values(false), width)
+    result.truncated.priority_values(false) == levels_of(before, :truncated(width))
   }
 
   claim if succeeds {
@@ -45,7 +47,7 @@ pub fn check<T: Config>(config: T, width: Width) -> Report<T> fails BrokenRule {
     if config.truncates_to(after, false, width) { succeeds and identical(result.truncated, after) }
   }
 
-  claim if all_fit(config.priority_values(false), width) {
+  claim if all_stay(before, :truncated(width)) {
     succeeds and identical(result.truncated, config) and result.collapses.is_empty()
   }
 

@@ -33,7 +33,7 @@ pub fn find_collapses(fields: [Field], width: Width) -> List<Collapse> {
   claim every group in result { is_true_collapse(group, fields, width) }
   claim every i in 1..result.size { result[i - 1].level < result[i].level }
   claim if width == 8 { result.is_empty() }
-  claim if all_fit(values_of(fields), width) { result.is_empty() }
+  claim if all_stay(values_of(fields), :truncated(width)) { result.is_empty() }
 
   distinct = distinct_priorities(fields)
   var collapses = List<Collapse>()
@@ -54,7 +54,7 @@ pub fn find_collapses(fields: [Field], width: Width) -> List<Collapse> {
     if priorities.size > 1 { collapses.push(Collapse { level: u8(level), priorities }) }
   }
 
-  prove if all_fit(values_of(fields), width) { collapses.is_empty() } by {
+  prove if all_stay(values_of(fields), :truncated(width)) { collapses.is_empty() } by {
     levels_never_collapse(fields, width)
   }
 
@@ -102,7 +102,7 @@ proof fn just_the_values_are_gathered(priorities: [DistinctPriority], fields: [F
 }
 
 proof fn levels_never_collapse(fields: [Field], width: Width) {
-  require all_fit(values_of(fields), width)
+  require all_stay(values_of(fields), :truncated(width))
   claim every group: Collapse { not is_true_collapse(group, fields, width) }
 
   prove every group: Collapse {

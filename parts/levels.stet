@@ -19,15 +19,6 @@ spec fn levels_of(values: [u8], levels: Levels) -> [u8] {
   values.map(value => level_of(value, levels))
 }
 
-spec fn truncate_each(values: [u8], width: Width) -> [u8] {
-  values.map(value => truncate(value, width))
-}
-
-// Whether truncation would change none of the values.
-spec fn all_fit(values: [u8], width: Width) -> Bool {
-  every value in values { truncate(value, width) == value }
-}
-
 // Whether each of the values is its own level.
 spec fn all_stay(values: [u8], levels: Levels) -> Bool {
   every value in values { level_of(value, levels) == value }

@@ -146,7 +146,7 @@ fn find_moves(priorities: [DistinctPriority], by_value: [u8; 256], width: Width)
 
 // Whether each of `after` is a level, and any two compare as they do in `before`.
 pub spec fn is_spread(before: [u8], after: [u8], width: Width) -> Bool {
-  after.size == before.size and all_fit(after, width) and every i in 0..before.size {
+  after.size == before.size and all_stay(after, :truncated(width)) and every i in 0..before.size {
     every j in 0..before.size { (after[i] < after[j]) == (before[i] < before[j]) }
   }
 }

@@ -52,7 +52,7 @@ pub trait Config: Copy reads, builds {
     }
 }
 
-// Whether `after` is this value with its priorities truncated, and all else as it was.
+// This is `rewrites_to` for truncation. It's for callers' own claims, since they can't name Levels.
 pub spec fn Config.truncates_to(self, after: Self, is_marked: Bool, width: Width) -> Bool {
   @rewrites_to(after, is_marked, :truncated(width))
 }
