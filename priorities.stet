@@ -68,31 +68,12 @@ pub fn check<T: Config>(config: T, width: Width) -> Report<T> fails BrokenRule {
 // values that had to move.
 pub fn spread<T: Config>(config: T, width: Width) -> Spread<T>
     fails TooMany | Crowded | BrokenBySpread {
-  spec before = config.priority_values(false)
+  claim if succeeds { is_true_to(result, config, width) }
+  claim if has_room(config, width, []) { succeeds or fails BrokenBySpread }
 
-  claim if succeeds {
-    is_spread(before, result.spread.priority_values(false), width)
-  }
-
-  claim if succeeds {
-    result.spread.priority_values(false) == before.map(value => moved(value, result.moves, width))
-  }
-
-  claim if succeeds {
-    any levels: Levels { config.rewrites_to(result.spread, false, levels) }
-  }
-
-  // If some record of type T has the priorities spread out, there's room.
-  claim every after: T {
-    every levels: Levels {
-      if config.rewrites_to(after, false, levels)
-          and is_spread(before, levels_of(before, levels), width) {
-        succeeds or fails BrokenBySpread
-      }
-    }
-  }
-
-  spread_holding(config, width, none_held)
+  // Without this, the search for the second claim's proof gives up.
+  prove every value: u8 { not none_held[value] }
+  spread_holding(config, find_fields(config), none_held, width)
 }
 
 // Spreads the configuration as `spread` does, but only truncates the fields at `paths`, and has the
@@ -102,7 +83,11 @@ pub fn spread_around<T: Config>(config: T, width: Width, paths: [Str]) -> Spread
   from config
 
   spec fields = find_fields(config)
-  spec before = config.priority_values(false)
+
+  claim if succeeds { is_true_to(result, config, width) }
+  claim if has_room(config, width, paths) {
+    succeeds or fails NoSuchPriority or fails BrokenBySpread
+  }
 
   claim (fails NoSuchPriority) == paths.any(path => not names_a_field(path, fields))
   claim if fails NoSuchPriority(unknown) { is_first_unknown(unknown.path, paths, fields) }
@@ -118,43 +103,50 @@ pub fn spread_around<T: Config>(config: T, width: Width, paths: [Str]) -> Spread
     }
   }
 
-  claim if succeeds {
-    is_spread(before, result.spread.priority_values(false), width)
-  }
-
-  claim if succeeds {
-    result.spread.priority_values(false) == before.map(value => moved(value, result.moves, width))
-  }
-
-  claim if succeeds {
-    any levels: Levels { config.rewrites_to(result.spread, false, levels) }
-  }
-
-  // If some record of type T has the priorities spread out around the held ones, there's room.
-  claim every after: T {
-    every levels: Levels {
-      if config.rewrites_to(after, false, levels)
-          and is_spread(before, levels_of(before, levels), width)
-          and holds_still(fields, levels_of(before, levels), paths, width) {
-        succeeds or fails NoSuchPriority or fails BrokenBySpread
-      }
-    }
-  }
-
-  spread_holding(config, width, find_held(find_fields(config), paths))
+  found = find_fields(config)
+  held = find_held(found, paths)
+  spread_holding(config, found, held, width)
 }
 
 // `from config` says that the result may borrow from the configuration, but not from `held`.
-fn spread_holding<T: Config>(config: T, width: Width, held: Held) -> Spread<T>
-    fails TooMany | Crowded | BrokenBySpread {
+fn spread_holding<T: Config>(
+  config: T,
+  take fields: List<Field>,
+  held: Held,
+  width: Width,
+) -> Spread<T> fails TooMany | Crowded | BrokenBySpread {
   from config
 
-  (by_value, moves) = place_fields(find_fields(config), find_bounds(config), held, width)
+  (by_value, moves) = place_fields(fields, find_bounds(config), held, width)
+
+  // Their paths would otherwise add to the peak of memory, which comes as the record is rewritten.
+  drop(fields)
   rewritten = config.rewritten("", false, :placed(by_value)) catch broken {
     fail BrokenBySpread { path: broken.path, rule: broken.rule }
   }
 
   Spread { spread: rewritten, moves }
+}
+
+// Whether the priorities are spread out, each is where the moves say, and all else is as it was.
+spec fn is_true_to<T: Config>(done: Spread<T>, config: T, width: Width) -> Bool {
+  before = config.priority_values(false)
+  after = done.spread.priority_values(false)
+  is_spread(before, after, width)
+    and after == before.map(value => moved(value, done.moves, width))
+    and any levels: Levels { config.rewrites_to(done.spread, false, levels) }
+}
+
+// Whether some record of type T has the priorities spread out, around those at `paths`.
+spec fn has_room<T: Config>(config: T, width: Width, paths: [Str]) -> Bool {
+  before = config.priority_values(false)
+  any after: T {
+    any levels: Levels {
+      config.rewrites_to(after, false, levels)
+        and is_spread(before, levels_of(before, levels), width)
+        and holds_still(find_fields(config), levels_of(before, levels), paths, width)
+    }
+  }
 }
 
 // Returns every priority field in a configuration, in the order of their declarations. If its type

@@ -47,7 +47,7 @@ fn place_fields(
   }
 
   claim if succeeds {
-    every value in values { moved(value, result.1, width) == result.0[value] }
+    levels_of(values, :placed(result.0)) == values.map(value => moved(value, result.1, width))
   }
 
   claim if succeeds {
