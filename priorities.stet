@@ -117,11 +117,11 @@ fn spread_holding<T: Config>(
 ) -> Spread<T> fails TooMany | Crowded | BrokenBySpread {
   from config
 
-  (by_value, moves) = place_fields(fields, find_bounds(config), held, width)
+  (level_for, moves) = place_fields(fields, find_bounds(config), held, width)
 
   // Their paths would otherwise add to the peak of memory, which comes as the record is rewritten.
   drop(fields)
-  rewritten = config.rewritten("", false, :placed(by_value)) catch broken {
+  rewritten = config.rewritten("", false, :placed(level_for)) catch broken {
     fail BrokenBySpread { path: broken.path, rule: broken.rule }
   }
 

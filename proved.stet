@@ -250,10 +250,10 @@ pub fn no_order_is_lost_silently(before: Controller, width: Width) -> Report<Con
 // Nor does a broken rule hide that. There's no truncated record then, so this goes by the levels.
 pub fn a_failure_hides_no_lost_order(before: Controller, width: Width) -> Report<Controller>
     fails BrokenRule {
-  spec levels = marked_values(before).map(value => truncate(value, width))
+  spec truncated = marked_values(before).map(value => truncate(value, width))
 
   claim if fails broken {
-    is_order_kept_or_flagged(marked_values(before), levels, broken.collapses)
+    is_order_kept_or_flagged(marked_values(before), truncated, broken.collapses)
   }
 
   proof walk_sees_the_marked_fields(before)
@@ -261,7 +261,7 @@ pub fn a_failure_hides_no_lost_order(before: Controller, width: Width) -> Report
     proof groups_cover_the_lost_order(
       find_fields(before),
       marked_values(before),
-      levels,
+      truncated,
       broken.collapses,
       width,
     )

@@ -46,17 +46,17 @@ fn find_bounds<T: Config>(config: T) -> [Bounds; 256] {
     }
   }
 
-  var by_value = [unbounded; 256]
-  config.narrow(false, unbounded, edit by_value)
-  by_value
+  var bounds_for = [unbounded; 256]
+  config.narrow(false, unbounded, edit bounds_for)
+  bounds_for
 }
 
-spec fn are_within(levels: [u8], bounds: Bounds) -> Bool {
-  every level in levels { bounds.low <= level <= bounds.high }
+spec fn are_within(values: [u8], bounds: Bounds) -> Bool {
+  every value in values { bounds.low <= value <= bounds.high }
 }
 
-spec fn keeps_bounds(levels: Levels, by_value: [Bounds; 256]) -> Bool {
+spec fn keeps_bounds(levels: Levels, bounds_for: [Bounds; 256]) -> Bool {
   every value: u8 {
-    by_value[value].low <= level_of(value, levels) <= by_value[value].high
+    bounds_for[value].low <= level_of(value, levels) <= bounds_for[value].high
   }
 }

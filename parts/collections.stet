@@ -21,8 +21,8 @@ pub Optional<T: Config> is Config {
   }
 
   // A record's `where wake == 0x10` is a bound on what an optional holds.
-  fn narrow(self, is_marked: Bool, bounds: Bounds, edit by_value: [Bounds; 256]) {
-    if self is some(value) { value.narrow(is_marked, bounds, edit by_value) }
+  fn narrow(self, is_marked: Bool, bounds: Bounds, edit bounds_for: [Bounds; 256]) {
+    if self is some(value) { value.narrow(is_marked, bounds, edit bounds_for) }
   }
 
   fn rewritten(self, path: Str, is_marked: Bool, levels: Levels) -> Self fails BrokenRule {
@@ -45,8 +45,8 @@ pub List<T: Config> is Config {
     collect_items(self[..], at => item_path(path, at), is_marked, edit found)
   }
 
-  fn narrow(self, is_marked: Bool, _bounds: Bounds, edit by_value: [Bounds; 256]) {
-    narrow_items(self, is_marked, edit by_value)
+  fn narrow(self, is_marked: Bool, _bounds: Bounds, edit bounds_for: [Bounds; 256]) {
+    narrow_items(self, is_marked, edit bounds_for)
   }
 
   fn rewritten(self, path: Str, is_marked: Bool, levels: Levels) -> Self fails BrokenRule {
@@ -74,8 +74,8 @@ pub Array<T: Config, n> is Config {
     collect_items(self[..], at => item_path(path, at), is_marked, edit found)
   }
 
-  fn narrow(self, is_marked: Bool, _bounds: Bounds, edit by_value: [Bounds; 256]) {
-    narrow_items(self, is_marked, edit by_value)
+  fn narrow(self, is_marked: Bool, _bounds: Bounds, edit bounds_for: [Bounds; 256]) {
+    narrow_items(self, is_marked, edit bounds_for)
   }
 
   fn rewritten(self, path: Str, is_marked: Bool, levels: Levels) -> Self fails BrokenRule {

@@ -49,16 +49,17 @@ inline fn collect_items<I: Items>(
   }
 }
 
-fn narrow_items<T: Config>(items: [T], is_marked: Bool, edit by_value: [Bounds; 256]) {
+fn narrow_items<T: Config>(items: [T], is_marked: Bool, edit bounds_for: [Bounds; 256]) {
   claim every after: [T] {
     every levels: Levels {
-      if items_rewrite_to(items, after, is_marked, levels) and keeps_bounds(levels, old by_value) {
-        keeps_bounds(levels, by_value)
+      if items_rewrite_to(items, after, is_marked, levels)
+          and keeps_bounds(levels, old bounds_for) {
+        keeps_bounds(levels, bounds_for)
       }
     }
   }
 
-  for item in items { item.narrow(is_marked, unbounded, edit by_value) }
+  for item in items { item.narrow(is_marked, unbounded, edit bounds_for) }
 }
 
 // Writes the rewritten items to `out`.

@@ -18,8 +18,8 @@ pub Set<K: Config + Key + Owned> is Config {
     collect_items(@keys()[..], at => item_path(path, at), is_marked, edit found)
   }
 
-  fn narrow(self, is_marked: Bool, _bounds: Bounds, edit by_value: [Bounds; 256]) {
-    narrow_items(@keys(), is_marked, edit by_value)
+  fn narrow(self, is_marked: Bool, _bounds: Bounds, edit bounds_for: [Bounds; 256]) {
+    narrow_items(@keys(), is_marked, edit bounds_for)
   }
 
   fn rewritten(self, path: Str, is_marked: Bool, levels: Levels) -> Self fails BrokenRule {
@@ -58,9 +58,9 @@ pub Map<K: Config + Key + Shown + Owned, V: Config + Owned> is Config {
     }
   }
 
-  fn narrow(self, is_marked: Bool, _bounds: Bounds, edit by_value: [Bounds; 256]) {
-    if may_hold<List<K>>(false) { narrow_items(@keys(), false, edit by_value) }
-    if may_hold<List<V>>(is_marked) { narrow_items(@values(), is_marked, edit by_value) }
+  fn narrow(self, is_marked: Bool, _bounds: Bounds, edit bounds_for: [Bounds; 256]) {
+    if may_hold<List<K>>(false) { narrow_items(@keys(), false, edit bounds_for) }
+    if may_hold<List<V>>(is_marked) { narrow_items(@values(), is_marked, edit bounds_for) }
   }
 
   fn rewritten(self, path: Str, is_marked: Bool, levels: Levels) -> Self fails BrokenRule {

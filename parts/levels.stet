@@ -11,7 +11,7 @@ internal fn level_of(value: u8, levels: Levels) -> u8 {
 
   match levels {
     :truncated(width) => truncate(value, width)
-    :placed(by_value) => by_value[value]
+    :placed(level_for) => level_for[value]
   }
 }
 

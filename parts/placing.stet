@@ -79,13 +79,13 @@ fn try_level(edit best: Placing?, rest: Placing?, demands: [Demand], level: u8, 
 // A placing from `level` up either leaves that level free, or gives it to the first demand.
 proof fn placings_by_first_level(demands: [Demand], level: u8, width: Width) {
   require demands.size > 0
-  claim every levels: [u8] {
-    is_placing(levels, demands, level, width)
-      == (is_placing(levels, demands, level + 1, width)
-        or (levels.size > 0
-          and levels[0] == level
+  claim every assigned: [u8] {
+    is_placing(assigned, demands, level, width)
+      == (is_placing(assigned, demands, level + 1, width)
+        or (assigned.size > 0
+          and assigned[0] == level
           and demands[0].allows(level, width)
-          and is_placing(levels[1..], demands[1..], level + 1, width)))
+          and is_placing(assigned[1..], demands[1..], level + 1, width)))
   }
 }
 
@@ -152,9 +152,9 @@ proof fn a_shorter_run_has_a_placing(demands: [Demand], size: Int, width: Width)
   require 0 <= size <= demands.size, not has_no_placing(demands, 0, width)
   claim not has_no_placing(demands[..size], 0, width)
 
-  prove every levels: [u8] {
-    if is_placing(levels, demands, 0, width) {
-      is_placing(levels[..size], demands[..size], 0, width)
+  prove every assigned: [u8] {
+    if is_placing(assigned, demands, 0, width) {
+      is_placing(assigned[..size], demands[..size], 0, width)
     }
   }
 }
@@ -173,44 +173,44 @@ fn narrowest_width(demands: [Demand]) -> Width {
   8
 }
 
-// Whether the levels rise from `floor` or above, and each is one that its demand allows.
-spec fn is_placing(levels: [u8], demands: [Demand], floor: Int, width: Width) -> Bool {
-  levels.size == demands.size and every i, level in levels {
+// Whether the assigned levels rise from `floor` or above, and each is one that its demand allows.
+spec fn is_placing(assigned: [u8], demands: [Demand], floor: Int, width: Width) -> Bool {
+  assigned.size == demands.size and every i, level in assigned {
     truncate(level, width) == level
       and floor <= level
       and demands[i].bounds.low <= level <= demands[i].bounds.high
       and (if demands[i].is_held { level == truncate(demands[i].value, width) })
-      and every j in 0..i { levels[j] < level }
+      and every j in 0..i { assigned[j] < level }
   }
 }
 
 spec fn has_no_placing(demands: [Demand], floor: Int, width: Width) -> Bool {
-  every levels: [u8] { not is_placing(levels, demands, floor, width) }
+  every assigned: [u8] { not is_placing(assigned, demands, floor, width) }
 }
 
-spec fn is_best(levels: [u8], demands: [Demand], floor: Int, width: Width) -> Bool {
-  is_placing(levels, demands, floor, width) and every other: [u8] {
-    if is_placing(other, demands, floor, width) { is_as_good(levels, other, demands, width) }
+spec fn is_best(assigned: [u8], demands: [Demand], floor: Int, width: Width) -> Bool {
+  is_placing(assigned, demands, floor, width) and every other: [u8] {
+    if is_placing(other, demands, floor, width) { is_as_good(assigned, other, demands, width) }
   }
 }
 
-spec fn is_as_good(levels: [u8], other: [u8], demands: [Demand], width: Width) -> Bool {
-  own = total_distance(levels, demands, width)
+spec fn is_as_good(assigned: [u8], other: [u8], demands: [Demand], width: Width) -> Bool {
+  own = total_distance(assigned, demands, width)
   others = total_distance(other, demands, width)
-  own < others or (own == others and wins_a_tie(levels, other))
+  own < others or (own == others and wins_a_tie(assigned, other))
 }
 
-spec fn total_distance(levels: [u8], demands: [Demand], width: Width) -> Int {
-  if levels.is_empty() or demands.is_empty() { return 0 }
+spec fn total_distance(assigned: [u8], demands: [Demand], width: Width) -> Int {
+  if assigned.is_empty() or demands.is_empty() { return 0 }
   truncated = Int(truncate(demands[0].value, width))
-  max(levels[0] - truncated, truncated - levels[0])
-    + total_distance(levels[1..], demands[1..], width)
+  max(assigned[0] - truncated, truncated - assigned[0])
+    + total_distance(assigned[1..], demands[1..], width)
 }
 
-// Whether `levels` is the higher at the first difference, if there is one.
-spec fn wins_a_tie(levels: [u8], other: [u8]) -> Bool {
-  if levels.is_empty() or other.is_empty() { return true }
-  levels[0] > other[0] or (levels[0] == other[0] and wins_a_tie(levels[1..], other[1..]))
+// Whether `assigned` is the higher at the first difference, if there is one.
+spec fn wins_a_tie(assigned: [u8], other: [u8]) -> Bool {
+  if assigned.is_empty() or other.is_empty() { return true }
+  assigned[0] > other[0] or (assigned[0] == other[0] and wins_a_tie(assigned[1..], other[1..]))
 }
 
 // Whether each run from `first` that has no placing is longer than start..end, or as long and no

@@ -36,7 +36,7 @@ fn no_room_line(width: Width, what: Str, narrowest: Width) -> Text {
 // Returns the level for each value that the fields hold, and the moves among those.
 fn place_fields(
   fields: [Field],
-  bounds: [Bounds; 256],
+  bounds_for: [Bounds; 256],
   held: Held,
   width: Width,
 ) -> ([u8; 256], List<Move>) fails TooMany | Crowded {
@@ -61,7 +61,7 @@ fn place_fields(
   }
 
   claim every levels: Levels {
-    if keeps_bounds(levels, bounds)
+    if keeps_bounds(levels, bounds_for)
         and keeps_held(levels, held, width)
         and is_spread(values, levels_of(values, levels), width) {
       succeeds
@@ -70,19 +70,19 @@ fn place_fields(
 
   priorities = distinct_priorities(fields)
   proof just_the_values_are_gathered(priorities, fields)
-  by_value = place(priorities, bounds, held, width)
-  (by_value, find_moves(priorities, by_value, width))
+  level_for = place(priorities, bounds_for, held, width)
+  (level_for, find_moves(priorities, level_for, width))
 }
 
 // Returns each priority's level, by its value, or says why there's no room for them.
 fn place(
   priorities: [DistinctPriority],
-  bounds: [Bounds; 256],
+  bounds_for: [Bounds; 256],
   held: Held,
   width: Width,
 ) -> [u8; 256] fails TooMany | Crowded {
   proved require are_rising(priorities)
-  claim if succeeds { spreads(:placed(result), priorities, width) }
+  claim if succeeds { keeps_apart(:placed(result), priorities, width) }
   claim if succeeds {
     every priority in priorities {
       if held[priority.value] { result[priority.value] == truncate(priority.value, width) }
@@ -90,25 +90,25 @@ fn place(
   }
 
   claim every levels: Levels {
-    if keeps_bounds(levels, bounds)
+    if keeps_bounds(levels, bounds_for)
         and keeps_held(levels, held, width)
-        and spreads(levels, priorities, width) {
+        and keeps_apart(levels, priorities, width) {
       succeeds
     }
   }
 
   demands = priorities.map(priority => Demand {
     value: priority.value,
-    bounds: bounds[priority.value],
+    bounds: bounds_for[priority.value],
     is_held: held[priority.value],
   })
 
   if best_placing(demands, width) is some(slots) { return level_table(slots) }
 
   prove every levels: Levels {
-    if keeps_bounds(levels, bounds)
+    if keeps_bounds(levels, bounds_for)
         and keeps_held(levels, held, width)
-        and spreads(levels, priorities, width) {
+        and keeps_apart(levels, priorities, width) {
       is_placing(priorities.map(priority => level_of(priority.value, levels)), demands, 0, width)
     }
   }
@@ -124,23 +124,23 @@ fn level_table(slots: [Slot]) -> [u8; 256] {
   proved require slots.all_distinct(slot => slot.value)
   claim every slot in slots { result[slot.value] == slot.level }
 
-  var by_value = [u8(0); 256]
-  for slot in slots { by_value[slot.value] = slot.level }
+  var level_for = [u8(0); 256]
+  for slot in slots { level_for[slot.value] = slot.level }
 
-  by_value
+  level_for
 }
 
-fn find_moves(priorities: [DistinctPriority], by_value: [u8; 256], width: Width) -> List<Move> {
+fn find_moves(priorities: [DistinctPriority], level_for: [u8; 256], width: Width) -> List<Move> {
   claim every priority in priorities {
-    moved(priority.value, result, width) == by_value[priority.value]
+    moved(priority.value, result, width) == level_for[priority.value]
   }
 
   priorities
-    .filter(priority => by_value[priority.value] != truncate(priority.value, width))
+    .filter(priority => level_for[priority.value] != truncate(priority.value, width))
     .map(priority => Move {
       value: priority.value,
       paths: priority.paths,
-      level: by_value[priority.value],
+      level: level_for[priority.value],
     })
 }
 
@@ -166,7 +166,8 @@ spec fn are_rising(priorities: [DistinctPriority]) -> Bool {
   }
 }
 
-spec fn spreads(levels: Levels, priorities: [DistinctPriority], width: Width) -> Bool {
+// Whether `levels` gives each of the priorities a level of its own, in their order.
+spec fn keeps_apart(levels: Levels, priorities: [DistinctPriority], width: Width) -> Bool {
   every i, priority in priorities {
     truncate(level_of(priority.value, levels), width) == level_of(priority.value, levels)
       and every j in 0..i {

@@ -25,16 +25,16 @@ pub trait Config: Copy reads, builds {
   internal collect(self, path: Str, is_marked: Bool, edit found: List<Field>)
     claim values_of(found) == values_of(old found) + @priority_values(is_marked)
 
-  // Narrows each priority's entry in `by_value` to its field's bounds. `bounds` has the ones that
+  // Narrows each priority's entry in `bounds_for` to its field's bounds. `bounds` has the ones that
   // the rules around this value put on it.
-  internal narrow(self, is_marked: Bool, bounds: Bounds, edit by_value: [Bounds; 256])
+  internal narrow(self, is_marked: Bool, bounds: Bounds, edit bounds_for: [Bounds; 256])
     // No bound is made up: any levels that the type's own rules allow are still allowed.
     claim every after: Self {
       every levels: Levels {
         if @rewrites_to(after, is_marked, levels)
             and are_within(after.priority_values(is_marked), bounds)
-            and keeps_bounds(levels, old by_value) {
-          keeps_bounds(levels, by_value)
+            and keeps_bounds(levels, old bounds_for) {
+          keeps_bounds(levels, bounds_for)
         }
       }
     }
@@ -74,8 +74,8 @@ pub u8 is Config {
     if is_marked { found.push(Field { path, value: self }) }
   }
 
-  fn narrow(self, is_marked: Bool, bounds: Bounds, edit by_value: [Bounds; 256]) {
-    if is_marked { by_value[self] = by_value[self].within(bounds) }
+  fn narrow(self, is_marked: Bool, bounds: Bounds, edit bounds_for: [Bounds; 256]) {
+    if is_marked { bounds_for[self] = bounds_for[self].within(bounds) }
   }
 
   fn rewritten(self, _path: Str, is_marked: Bool, levels: Levels) -> u8 {
@@ -138,9 +138,13 @@ every wrapper of Config is Config {
     }
   }
 
-  fn narrow(self, is_marked: Bool, bounds: Bounds, edit by_value: [Bounds; 256]) {
+  fn narrow(self, is_marked: Bool, bounds: Bounds, edit bounds_for: [Bounds; 256]) {
     for part in Self {
-      self[part].narrow(is_marked or has_mark<Self>, bounds.within(own_bounds<Self>), edit by_value)
+      self[part].narrow(
+        is_marked or has_mark<Self>,
+        bounds.within(own_bounds<Self>),
+        edit bounds_for,
+      )
     }
   }
 
@@ -191,11 +195,11 @@ every record of Config is Config {
     }
   }
 
-  fn narrow(self, _is_marked: Bool, _bounds: Bounds, edit by_value: [Bounds; 256]) {
+  fn narrow(self, _is_marked: Bool, _bounds: Bounds, edit bounds_for: [Bounds; 256]) {
     for part<F> in Self {
       is_marked = marked_fields<Self>[part.index]
       if may_hold<F>(is_marked) {
-        self[part].narrow(is_marked, field_bounds<Self>[part.index], edit by_value)
+        self[part].narrow(is_marked, field_bounds<Self>[part.index], edit bounds_for)
       }
     }
   }
@@ -263,10 +267,10 @@ every variant of Config is Config {
     }
   }
 
-  fn narrow(self, _is_marked: Bool, _bounds: Bounds, edit by_value: [Bounds; 256]) {
+  fn narrow(self, _is_marked: Bool, _bounds: Bounds, edit bounds_for: [Bounds; 256]) {
     match self {
       for case(held) => for part<F> in case {
-        if may_hold<F>(false) { held[part].narrow(false, unbounded, edit by_value) }
+        if may_hold<F>(false) { held[part].narrow(false, unbounded, edit bounds_for) }
       }
     }
   }
