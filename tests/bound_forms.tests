@@ -98,3 +98,38 @@ test "a limit counts beside another condition, but not in one with it" {
   expect spread_out(Together { adc: 0x50, spi: 0x54, usb: 0x58 }, 4)
     == "once it's spread, adc breaks its rule `it >= 0x50 and it != 0x80`"
 }
+
+data Both { a: Priority, b: Priority } where a > 0 and b > 0
+
+test "a rule on two priorities isn't a bound" {
+  expect spread_out(Both { a: 1, b: 0x80 }, 4)
+    == "once it's spread, the configuration breaks its rule `a > 0 and b > 0`"
+}
+
+fn shifted(level: u8) -> u8 { level << 4 }
+const worked_out = shifted(1)
+data Computed { level: Priority where it >= worked_out + 1 }
+
+test "a constant that takes a call to work out isn't seen, but its rule is still kept" {
+  expect spread_out(Computed { level: 0x11 }, 4)
+    == "once it's spread, level breaks its rule `it >= worked_out + 1`"
+}
+
+data Holder<T> { held: T }
+type Matched = Priority where it is 1..=9
+data Boxed { level: Box<Priority> } where level.value > 0
+
+pub type Claimed { level: Priority }
+  claim @level > 0
+
+Claimed is priorities.Config
+
+test "nor is a pattern, a rule that reaches inside a field, or a claim" {
+  expect spread(Holder<Matched> { held: 1 }, 4) fails BrokenBySpread { rule: "it is 1..=9", .. }
+  expect spread(Boxed { level: Box<Priority>.of(1) }, 4) fails BrokenBySpread {
+    rule: "level.value > 0",
+    ..,
+  }
+
+  expect spread(Claimed { level: 1 }, 4) fails BrokenBySpread { rule: "@level > 0", .. }
+}

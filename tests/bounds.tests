@@ -1,6 +1,7 @@
-// Which rules steer a spread, and what it says when they leave no room.
+// Where bounds are found, how they steer a spread, and what it says when they leave no room.
+// bound_forms.tests has which ways of writing a rule make it a bound.
 
-import priorities { BrokenBySpread, Crowded, DistinctPriority, Priority, TooMany, spread }
+import priorities { Crowded, DistinctPriority, Priority, TooMany, spread }
 import ./helpers { spread_out }
 
 data Buses {
@@ -21,6 +22,15 @@ data Kernel { worker: Priority where it > 0, log: Priority, idle: Priority, tick
 test "one field's bound moves every field that holds its value" {
   expect spread_out(Kernel { worker: 0x08, log: 0x08, idle: 0xf8, tick: 0xff }, 4).lines()
     == ["0x10 0x10 0xe0 0xf0", "0x08 (worker, log) moves to 0x10", "0xf8 (idle) moves to 0xe0"]
+}
+
+type Fast = Priority where it >= 0x50, it > 0
+type Slow = Priority where it < 0xa0, it < 0xf0
+data Doubled { adc: Fast, spi: Priority, usb: Priority, log: Priority, sd: Slow }
+
+test "the tighter of two bounds counts, from below and from above" {
+  doubled = Doubled { adc: 0x50, spi: 0x54, usb: 0x58, log: 0x90, sd: 0x94 }
+  expect spread_out(doubled, 4).lines()[0] == "0x50 0x60 0x70 0x80 0x90"
 }
 
 data Tight {
@@ -173,39 +183,4 @@ test "a bound only counts where there's a priority to bound" {
   expect spread_out(vacant, 4).lines() == ["0x00 0x10", "0x08 (b) moves to 0x10"]
   expect spread_out(Vacant { ..vacant, wake: 0x08 }, 4)
     == "a width of 4 has no room for 0x00 (a) and 0x08 (wake, b); the narrowest that has is 5"
-}
-
-data Both { a: Priority, b: Priority } where a > 0 and b > 0
-
-test "a rule on two priorities isn't a bound" {
-  expect spread_out(Both { a: 1, b: 0x80 }, 4)
-    == "once it's spread, the configuration breaks its rule `a > 0 and b > 0`"
-}
-
-fn shifted(level: u8) -> u8 { level << 4 }
-const worked_out = shifted(1)
-data Computed { level: Priority where it >= worked_out + 1 }
-
-// A rule that can't be seen as a range isn't a bound. README.md lists those.
-test "a constant that takes a call to work out isn't seen, but its rule is still kept" {
-  expect spread_out(Computed { level: 0x11 }, 4)
-    == "once it's spread, level breaks its rule `it >= worked_out + 1`"
-}
-
-type Matched = Priority where it is 1..=9
-data Boxed { level: Box<Priority> } where level.value > 0
-
-pub type Claimed { level: Priority }
-  claim @level > 0
-
-Claimed is priorities.Config
-
-test "nor is a pattern, a rule that reaches inside a field, or a claim" {
-  expect spread(Holder<Matched> { held: 1 }, 4) fails BrokenBySpread { rule: "it is 1..=9", .. }
-  expect spread(Boxed { level: Box<Priority>.of(1) }, 4) fails BrokenBySpread {
-    rule: "level.value > 0",
-    ..,
-  }
-
-  expect spread(Claimed { level: 1 }, 4) fails BrokenBySpread { rule: "@level > 0", .. }
 }

@@ -50,7 +50,6 @@ test "for the narrowest width, a held field is wherever that width truncates it"
   expect spread_around(board, 2, ["timer", "radio"]) fails TooMany { narrowest: 5, .. }
 }
 
-// NOTES.md has this as an open question.
 test "two held fields aren't allowed to collapse" {
   expect holding(board, 4, every_path)
     == "a width of 4 has no room for 0x50 (uart.receive) and 0x58 (uart.send); the narrowest that has is 5"
@@ -131,7 +130,7 @@ type Fast = Priority where it >= 0x50, it > 0
 type Slow = Priority where it < 0xa0, it < 0xf0
 data Buses { adc: Fast, spi: Priority, usb: Priority, log: Priority, sd: Slow, tick: Priority }
 
-test "the others keep their bounds, and the tighter of two counts" {
+test "the fields that aren't held keep their bounds" {
   buses = Buses { adc: 0x50, spi: 0x54, usb: 0x58, log: 0x90, sd: 0x94, tick: 0xff }
   expect holding(buses, 4, ["tick"]).lines() == [
     "0x50 0x60 0x70 0x80 0x90 0xf0",
@@ -208,35 +207,4 @@ test "only a priority's whole path names it" {
 test "the empty path names a configuration that is itself a priority" {
   expect holding(Box<Priority>.of(0x48), 4, [""]) == "0x40"
   expect holding(List<Priority>(), 4, [""]) == "there's no priority at ``"
-}
-
-// Its text leaves out the channel.
-data Source { unit: u8, channel: u8 }
-
-Source is Shown {
-  fn text(self) -> Text { "dma{@unit}" }
-}
-
-test "where keys print alike, a value is held by its position, as the check prints it" {
-  sources = Map<Source, Priority>.of_pairs([
-    (Source { unit: 1, channel: 0 }, 0x40),
-    (Source { unit: 1, channel: 1 }, 0x48),
-  ])
-
-  expect holding(sources, 4, ["values[1]"]).lines()
-    == ["0x30 0x40", "0x40 (values[0]) moves to 0x30"]
-  expect spread_around(sources, 4, ["[dma1]"]) fails NoSuchPriority { path: "[dma1]" }
-}
-
-data Wrapping { unit: u8 }
-
-Wrapping is Shown {
-  fn text(self) -> Text { "dma\n{@unit}" }
-}
-
-test "a line break in a key's text stays in its path, and has to be in the path to hold" {
-  sources =
-    Map<Wrapping, Priority>.of_pairs([(Wrapping { unit: 1 }, 0x40), (Wrapping { unit: 2 }, 0x48)])
-  expect spread_around(sources, 4, ["[dma\n2]"]).spread.values() == [0x30, 0x40]
-  expect holding(sources, 4, ["[dma 2]"]) == "there's no priority at `[dma 2]`"
 }

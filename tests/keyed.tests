@@ -1,5 +1,7 @@
-import priorities { BrokenRule, Priority, check }
-import ./helpers { listed }
+// Maps and sets, and how a key's text goes into a path.
+
+import priorities { BrokenRule, NoSuchPriority, Priority, check, spread_around }
+import ./helpers { holding, listed }
 
 data Task { stack_words: u8, priority: Priority }
 data Kernel { tasks: Map<Text, Task>, vectors: Map<u8, Priority> }
@@ -76,4 +78,28 @@ fn routing(units: [u8; 2]) -> Routing {
 test "a key goes by its own text, unless that doesn't tell it from another" {
   expect listed(routing([1, 2])) == "sources[dma1]=17 sources[dma2]=18"
   expect listed(routing([1, 1])) == "sources.values[0]=17 sources.values[1]=18"
+}
+
+test "where keys print alike, a value is held by its position, as the check prints it" {
+  sources = Map<Source, Priority>.of_pairs([
+    (Source { unit: 1, channel: 0 }, 0x40),
+    (Source { unit: 1, channel: 1 }, 0x48),
+  ])
+
+  expect holding(sources, 4, ["values[1]"]).lines()
+    == ["0x30 0x40", "0x40 (values[0]) moves to 0x30"]
+  expect spread_around(sources, 4, ["[dma1]"]) fails NoSuchPriority { path: "[dma1]" }
+}
+
+data Wrapping { unit: u8 }
+
+Wrapping is Shown {
+  fn text(self) -> Text { "dma\n{@unit}" }
+}
+
+test "a line break in a key's text stays in its path, and has to be in the path to hold" {
+  sources =
+    Map<Wrapping, Priority>.of_pairs([(Wrapping { unit: 1 }, 0x40), (Wrapping { unit: 2 }, 0x48)])
+  expect spread_around(sources, 4, ["[dma\n2]"]).spread.values() == [0x30, 0x40]
+  expect holding(sources, 4, ["[dma 2]"]) == "there's no priority at `[dma 2]`"
 }
