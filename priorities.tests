@@ -36,7 +36,7 @@ test "a marked collection is judged by its items, and a map by its values" {
 
 data WideField { level: u16 } where level < 256, "priority"
 
-test "so does a field that its record marks" {
+test "a field that its record marks has to hold bytes" {
   expect find_marked_fields<WideField>() fails Refused {
     message: "WideField.level is marked as a priority, so it has to be a u8, or a collection of them.",
     ..,

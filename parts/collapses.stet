@@ -16,10 +16,12 @@ DistinctPriority is Shown {
 }
 
 Collapse is Shown {
-  fn text(self) -> Text { "{listed(@priorities)} collapse into 0x{@level.hex(2)}" }
+  fn text(self) -> Text {
+    "{joined_with_and(@priorities)} collapse into 0x{@level.hex(2)}"
+  }
 }
 
-fn listed(priorities: [DistinctPriority]) -> Text {
+fn joined_with_and(priorities: [DistinctPriority]) -> Text {
   priorities.map(priority => "{priority}").join(" and ")
 }
 

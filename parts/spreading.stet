@@ -26,7 +26,9 @@ TooMany is Shown {
 }
 
 Crowded is Shown {
-  fn text(self) -> Text { no_room_line(@width, listed(@priorities), @narrowest) }
+  fn text(self) -> Text {
+    no_room_line(@width, joined_with_and(@priorities), @narrowest)
+  }
 }
 
 fn no_room_line(width: Width, what: Str, narrowest: Width) -> Text {

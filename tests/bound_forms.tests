@@ -42,7 +42,7 @@ type Shifted = Priority where it - 1 >= 0x4f
 type Either = Priority where it >= 0x50 or it == 0x00
 type PartlyFixed = Priority where it >= 0x50 and it < wrapped + 0x40
 
-test "nothing else is" {
+test "a limit that isn't a plain comparison with a fixed number isn't a bound" {
   expect not is_bound<Wrapped>(0x50)
   expect not is_bound<Lettered>(0x50)
   expect not is_bound<Indexed>(0x50)
@@ -110,7 +110,7 @@ fn shifted(level: u8) -> u8 { level << 4 }
 const worked_out = shifted(1)
 data Computed { level: Priority where it >= worked_out + 1 }
 
-test "a constant that takes a call to work out isn't seen, but its rule is still kept" {
+test "a limit that takes a call to work out isn't a bound, but its rule is still kept" {
   expect spread_out(Computed { level: 0x11 }, 4)
     == "once it's spread, level breaks its rule `it >= worked_out + 1`"
 }
@@ -124,7 +124,7 @@ pub type Claimed { level: Priority }
 
 Claimed is priorities.Config
 
-test "nor is a pattern, a rule that reaches inside a field, or a claim" {
+test "a pattern, a rule that reaches inside a field, and a claim aren't bounds" {
   expect spread(Holder<Matched> { held: 1 }, 4) fails BrokenBySpread { rule: "it is 1..=9", .. }
   expect spread(Boxed { level: Box<Priority>.of(1) }, 4) fails BrokenBySpread {
     rule: "level.value > 0",

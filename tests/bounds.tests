@@ -61,7 +61,7 @@ test "bounds can crowd some neighbors" {
   expect false
 }
 
-test "too many values come first, and their narrowest width goes by the bounds" {
+test "too many values are reported before crowding, and their narrowest width goes by the bounds" {
   expect spread(tight, 2) fails TooMany { width: 2, count: 5, narrowest: 5 }
 }
 
@@ -75,7 +75,7 @@ data Runs {
   g: Priority where it < 0x90,
 }
 
-test "the run that's named is the shortest, and then the lowest" {
+test "the crowded run that's named is the shortest, and then the lowest" {
   expect spread_out(Runs { a: 0x10, b: 0x11, c: 0x12, d: 0x50, e: 0x51, f: 0x80, g: 0x81 }, 4)
     == "a width of 4 has no room for 0x50 (d) and 0x51 (e); the narrowest that has is 5"
 }

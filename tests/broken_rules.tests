@@ -34,24 +34,24 @@ test broken_in {
   :idle(1)                   => "held.idle.wake: it > 0"
 }
 
-test "a map's value is named by its key" {
+test "a failure names a map's value by its key" {
   tasks =
     Map<Text, Task>.of_pairs([("motor", Task { priority: 0x80 }), ("log", Task { priority: 1 })])
   expect broken(Holder { held: tasks }) == `held["log"].priority: it > 0`
 }
 
-test "that key is as it was written, though it's truncated too" {
+test "a failure's path shows a key as it was written, though the key is truncated too" {
   levels = Map<Priority, Nonzero>.of_pairs([(17, 0x80), (33, 1)])
   expect broken(Holder { held: levels }) == "held[33]: it > 0"
 }
 
-test "a map's key and a set's item are named by their positions" {
+test "a failure names a map's key and a set's item by their positions" {
   names = Map<Nonzero, Text>.of_pairs([(0x80, "a"), (1, "b")])
   expect broken(Holder { held: names }) == "held.keys[1]: it > 0"
   expect broken(Holder { held: Set<Nonzero>.of([0x80, 1]) }) == "held[1]: it > 0"
 }
 
-test "so are an array's items and a tuple's parts" {
+test "a failure names an array's item and a tuple's part by their positions" {
   expect broken(Holder<[Nonzero; 2]> { held: [0x80, 1] }) == "held[1]: it > 0"
   expect broken(Holder<(u8, Nonzero)> { held: (1, 1) }) == "held.1: it > 0"
 }
@@ -86,7 +86,7 @@ test "the first broken rule is named, and a field's comes before its record's" {
   expect broken(Holder<List<Nonzero>> { held: [0x80, 1, 2] }) == "held[1]: it > 0"
 }
 
-test "a map's keys come first, then its values, and then keys that collapse" {
+test "in a map, a key's broken rule comes first, then a value's, and then keys that collapse" {
   expect broken(Map<Nonzero, Nonzero>.of_pairs([(17, 1), (2, 0x80)])) == "keys[1]: it > 0"
   expect broken(Map<Nonzero, Nonzero>.of_pairs([(17, 0x80), (18, 1)])) == "[18]: it > 0"
   expect broken(Map<Nonzero, Nonzero>.of_pairs([(17, 0x80), (18, 0x80)]))

@@ -65,7 +65,7 @@ pub type Watchdog { warning: Priority, reset: Priority }
 
 Watchdog is priorities.Config
 
-test "a type's claim can't be broken either" {
+test "a check fails if truncation breaks a type's claim" {
   expect check(Watchdog { warning: 1, reset: 2 }, 4) fails BrokenRule {
     path: "",
     rule: "@warning != @reset",

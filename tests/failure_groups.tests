@@ -28,7 +28,7 @@ test "a failure lists every group, even those that broke no rule" {
   ]
 }
 
-test "the groups are those of the width that was asked for" {
+test "a failure's groups are those of the width that was asked for" {
   expect printed(motor_board, 5) == [
     "once it's truncated, can breaks its rule `receive < send`",
     "0x60 (can.receive) and 0x64 (can.send) collapse into 0x60",
@@ -47,7 +47,7 @@ test "a failure with no groups prints just its rule" {
 
 data FaultKernel { worker: Priority where it > 0, log: Priority, fault: Priority }
 
-test "a group has the field that broke, and those after it" {
+test "a failure's group has the field that broke, and those after it" {
   expect printed(FaultKernel { worker: 0x08, log: 0x08, fault: 0x00 }, 4) == [
     "once it's truncated, worker breaks its rule `it > 0`",
     "0x00 (fault) and 0x08 (worker, log) collapse into 0x00",
@@ -63,7 +63,7 @@ test "a set's items that became equal are listed as they were written" {
   ]
 }
 
-test "so are a map's keys, and its values" {
+test "a map's keys that became equal, and its values, are listed as they were written" {
   expect printed(Map<Priority, Priority>.of_pairs([(0x11, 0x21), (0x12, 0x22)]), 4) == [
     "once it's truncated, the configuration breaks its rule `no two keys are equal`",
     "0x11 (keys[0]) and 0x12 (keys[1]) collapse into 0x10",

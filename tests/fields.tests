@@ -81,7 +81,7 @@ data Misc {
   spare: Spare,
 }
 
-test "other values are passed over, and so is a type that says it's opaque" {
+test "numbers, text, times and a type that says it's opaque are passed over" {
   misc = Misc {
     label: "a",
     gain: 0.5,

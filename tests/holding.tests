@@ -15,7 +15,7 @@ const board = Board {
 
 const every_path = ["timer", "uart.receive", "uart.send", "radio", "tick"]
 
-test "the others give way to a held field, whatever the list's order and repeats" {
+test "other priorities give way to a held field, whatever the list's order and repeats" {
   expect holding(board, 4, ["radio"]).lines() == [
     "0x30 0x40 0x50 0x60 0xf0",
     "0x40 (timer) moves to 0x30",
@@ -25,7 +25,7 @@ test "the others give way to a held field, whatever the list's order and repeats
   expect holding(board, 4, ["tick", "radio", "tick"]) == holding(board, 4, ["radio"])
 }
 
-test "with nothing held, the radio moves like any other" {
+test "with nothing held, any field may move" {
   expect holding(board, 4, []).lines()
     == ["0x40 0x50 0x60 0x70 0xf0", "0x58 (uart.send) moves to 0x60", "0x60 (radio) moves to 0x70"]
 }
@@ -149,7 +149,7 @@ test "a held field that's truncated out of its bounds is crowded by itself" {
 
 data Link { receive: Priority where it != 0x40, send: Priority }
 
-test "giving way can break a rule that isn't a bound" {
+test "giving way to a held field can break a rule that isn't a bound" {
   link = Link { receive: 0x50, send: 0x58 }
   expect spread_around(link, 4, ["send"]) fails BrokenBySpread {
     path: "receive",
@@ -159,7 +159,7 @@ test "giving way can break a rule that isn't a bound" {
   expect holding(link, 4, ["send"]) == "once it's spread, receive breaks its rule `it != 0x40`"
 }
 
-test "with no paths, it answers as spread does" (
+test "with no paths, spread_around answers as spread does" (
   any_board: Board,
   buses: Buses,
   link: Link,
@@ -176,7 +176,7 @@ test "the first path that names no priority fails, before there are too many" {
   expect holding(board, 2, ["radio", "uart", "tock"]) == "there's no priority at `uart`"
 }
 
-test "it comes before crowding and a broken rule too" {
+test "a path that names no priority fails before crowding or a broken rule does" {
   expect spread_around(board, 4, ["timer", "radio", "tock"]) fails NoSuchPriority { path: "tock" }
   expect spread_around(Link { receive: 0x50, send: 0x58 }, 4, [
     "send", "tock",

@@ -46,7 +46,7 @@ test "marks that Stet leaves out of an inferred type aren't noticed beside other
   expect listed((board.a, Pair { x: board.a, y: board.c })) == "0=65"
 }
 
-test "a written type keeps them, and so does a whole record" {
+test "a written type keeps its marks, and so does a whole record" {
   levels: [Priority; 2] = [board.a, board.c]
   var whole = board
   whole.b = 0x43

@@ -48,7 +48,7 @@ fn dma_chain(length: Int, priority: Priority) -> Dma {
   chain
 }
 
-test "nor do linked records pay for their buffers" {
+test "linked records don't pay for their plain buffers" {
   report = check(dma_chain(1000, 0x48), 4)
   expect report.collapses.is_empty()
   expect report.truncated == dma_chain(1000, 0x40)
@@ -79,7 +79,7 @@ data Section<T> { plain: T, priority: Priority }
 type Case<T> = idle | busy(T, Priority)
 
 // These are the shapes that can have a part with no place beside a part that has one.
-fn expect_passed_over<T: Config + Owned>(plain: T) {
+fn expect_never_walked<T: Config + Owned>(plain: T) {
   level: Priority = 0x41
   expect_calls_end(Section { plain, priority: level })
   expect_calls_end((level, plain))
@@ -93,12 +93,12 @@ type Named = distinct Holder<Frozen<Endless>>
 
 test "no call looks into a part that has no place, wherever it is and whatever its shape" {
   plain = endless()
-  expect_passed_over(plain)
-  expect_passed_over(plain.value)
-  expect_passed_over(some(plain))
-  expect_passed_over([plain, plain])
-  expect_passed_over(List.filled(2, plain))
-  expect_passed_over(Map.of_pairs([(1, plain)]))
-  expect_passed_over(Box.of(plain))
-  expect_passed_over(Named(Holder { held: plain }))
+  expect_never_walked(plain)
+  expect_never_walked(plain.value)
+  expect_never_walked(some(plain))
+  expect_never_walked([plain, plain])
+  expect_never_walked(List.filled(2, plain))
+  expect_never_walked(Map.of_pairs([(1, plain)]))
+  expect_never_walked(Box.of(plain))
+  expect_never_walked(Named(Holder { held: plain }))
 }

@@ -11,7 +11,7 @@ test "a record with a literal and a monotonic time is checked" {
   expect check(uart, 4).truncated == Uart { ..uart, priority: 16 }
 }
 
-fn expect_passed_over<T: Config + Equal>(value: T) {
+fn expect_kept_as_it_is<T: Config + Equal>(value: T) {
   level: Priority = 17
   expect find_fields((value, level)) == [Field { path: "1", value: 17 }]
   expect check((value, level), 4).truncated.0 == value
@@ -27,26 +27,26 @@ test "each of the language's numbers is passed over" (
   supply: Volts,
   pin: u8,
 ) {
-  expect_passed_over((unsigned, signed, supply, PinId(pin), F32(pin), F64(pin)))
+  expect_kept_as_it_is((unsigned, signed, supply, PinId(pin), F32(pin), F64(pin)))
 }
 
-test "each of its kinds of text is passed over" (text: Text, char: Char, is_on: Bool) {
+test "each of the language's kinds of text is passed over" (text: Text, char: Char, is_on: Bool) {
   literal: Literal = "console"
-  expect_passed_over((text, text[..], char, is_on, literal))
+  expect_kept_as_it_is((text, text[..], char, is_on, literal))
 }
 
 data Firmware { image: Path, source: Url, priority: Priority }
 
 // A Path can't be compared, so it goes by how it prints.
-test "so are a path and an address" {
+test "a Path and a Url are passed over" {
   firmware = Firmware { image: "boards/demo.bin", source: "https://example.com/a", priority: 17 }
   truncated = check(firmware, 4).truncated
   expect truncated.image.display() == "boards/demo.bin" and truncated.priority == 16
   expect Str(truncated.source) == "https://example.com/a"
 }
 
-test "each of its times is passed over" (period: Duration, built: Moment, nanos: Int) {
-  expect_passed_over((period, built, Clock.monotonic(), time.Timestamp.from_nanos(nanos)))
+test "each of the language's times is passed over" (period: Duration, built: Moment, nanos: Int) {
+  expect_kept_as_it_is((period, built, Clock.monotonic(), time.Timestamp.from_nanos(nanos)))
 }
 
 data Vendor { level: Priority }

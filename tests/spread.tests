@@ -48,7 +48,7 @@ test "there can be too many values for the levels" {
 
 data Buses { adc: Priority, spi: Priority, i2c: Priority, usb: Priority, log: Priority }
 
-test "values move down too, if that takes fewer steps" {
+test "a spread moves values down, if that takes fewer steps" {
   expect spread_out(Buses { adc: 0x50, spi: 0x54, i2c: 0x54, usb: 0x58, log: 0x9c }, 4).lines()
     == ["0x40 0x50 0x50 0x60 0x90", "0x50 (adc) moves to 0x40", "0x58 (usb) moves to 0x60"]
 }
@@ -82,7 +82,7 @@ test "a set's items are spread, and keep their order" {
     == ["0x20 0x50 0x30 0x40", "0x31 (reserved[0]) moves to 0x20", "0x3f (wake) moves to 0x40"]
 }
 
-test "so are a map's keys, and a move's paths show them as they were written" {
+test "a map's keys are spread, and a move's paths show them as they were written" {
   boosts = Map<Priority, Priority>.of_pairs([(0x12, 0x11), (0x11, 0x12)])
   result = spread(boosts, 4)
   expect result.spread.keys() == [0x20, 0x10] and result.spread.values() == [0x10, 0x20]
@@ -110,7 +110,7 @@ test "no other placing is tried if the best one breaks a rule" {
 
 data Gap { low: Priority, high: Priority } where Int(high) - low < 0x10
 
-test "a rule of the whole configuration is worded as the check's is" {
+test "a spread words a broken rule of the whole configuration as a check does" {
   expect spread_out(Gap { low: 0x40, high: 0x48 }, 4)
     == "once it's spread, the configuration breaks its rule `Int(high) - low < 0x10`"
 }

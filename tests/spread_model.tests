@@ -139,7 +139,7 @@ fn draw_source(edit rng: random.Rng) -> Source {
   }
 }
 
-test "so are sources that are close together" (seed: u64) {
+test "sources that are close together are spread as the model says" (seed: u64) {
   var rng = random.new(seed)
   sources = List.filled_by(1 + rng.below(5), _ => draw_source(edit rng))
   for width in 1..=4 { expect spread_out(sources, width) == modeled(sources, width) }
@@ -188,7 +188,7 @@ test "generated sources are spread around held ones as the model says" (
   expect holding(sources, width, []) == spread_out(sources, width)
 }
 
-test "and so are sources that are close together" (seed: u64) {
+test "sources that are close together are spread around held ones as the model says" (seed: u64) {
   var rng = random.new(seed)
   sources = List.filled_by(1 + rng.below(5), _ => draw_source(edit rng))
   paths = draw_paths(sources, edit rng)
