@@ -1,24 +1,17 @@
-// Laws that take more than one call to state. The package's users can't import this file.
+// Laws that take a concrete type or several calls to state. The package's users can't import this
+// file. It has a sample type, two descriptions of it that are written by hand, and then each call's
+// laws.
 
 // The line in priorities.stet doesn't reach this file.
 must be proved
 
 import ./priorities {
-  BrokenBySpread, Crowded, Levels, Spread, TooMany, is_spread, level_of, moved, spread, BrokenRule,
-  Collapse, Config, Field, Priority, Report, Width, are_grouped, check, find_fields, lose_order,
-  truncate, NoSuchPriority, spread_around,
+  BrokenBySpread, BrokenRule, Collapse, Config, Crowded, Field, Levels, NoSuchPriority, Priority,
+  Report, Spread, TooMany, Width, are_grouped, check, find_fields, is_spread, level_of, lose_order,
+  moved, spread, spread_around, truncate,
 }
 
-pub proof fn order_is_never_reversed(lower: u8, higher: u8, width: Width) {
-  require lower < higher
-
-  claim truncate(lower, width) <= truncate(higher, width)
-}
-
-// A designer who flashes the truncated record gets just what it says: the chip changes it no more.
-pub proof fn a_level_is_stable(priority: u8, width: Width) {
-  claim truncate(truncate(priority, width), width) == truncate(priority, width)
-}
+// ## The sample
 
 // A generic walk is only proved for the types that it's given, so this has one of each shape, and
 // each kind of mark. Beside the priorities are bytes that a careless walk could take for one.
@@ -69,6 +62,8 @@ pub data Keyed {
   pins: Set<u8>,
 }
 
+// ## The first description: which of the sample's values are priorities
+
 // Written out by hand, so that it shares nothing with the walk.
 spec fn marked_values(controller: Controller) -> [u8] {
   watchdog: [u8] = if controller.watchdog is some(priority) { [priority] } else { [] }
@@ -107,54 +102,7 @@ spec fn marked_in_keyed(keyed: Keyed) -> [u8] {
     + marked_in_tasks(keyed.workers.values())
 }
 
-pub fn just_the_marked_fields_are_found(controller: Controller) -> List<Field> {
-  claim result.map(field => field.value) == marked_values(controller)
-
-  find_fields(controller)
-}
-
-pub fn the_marked_fields_are_truncated(before: Controller, width: Width) -> Controller
-    fails BrokenRule {
-  claim if succeeds {
-    marked_values(result) == marked_values(before).map(value => truncate(value, width))
-  }
-
-  after = check(before, width).truncated
-
-  // `check` speaks of what the walk sees, so both records are tied to the hand-written list.
-  proof walk_sees_the_marked_fields(before)
-
-  // The same, for the result.
-  proof walk_sees_the_marked_fields(after)
-  after
-}
-
-proof fn walk_sees_the_marked_fields(controller: Controller) {
-  claim Config.priority_values(controller, false) == marked_values(controller)
-}
-
-pub fn nothing_else_is_changed(before: Controller, width: Width) -> Controller fails BrokenRule {
-  claim if succeeds { is_rewritten(before, result, :truncated(width)) }
-
-  after = check(before, width).truncated
-  proof walk_means_the_same(before, after, :truncated(width))
-  after
-}
-
-// `after` is a Controller, so it keeps every rule. The check fails only if there's no such record.
-pub fn only_a_broken_rule_fails(before: Controller, after: Controller, width: Width) -> Controller
-    fails BrokenRule {
-  claim if is_rewritten(before, after, :truncated(width)) { succeeds and identical(result, after) }
-
-  proof walk_means_the_same(before, after, :truncated(width))
-  check(before, width).truncated
-}
-
-proof fn walk_means_the_same(before: Controller, after: Controller, levels: Levels) {
-  claim Config.rewrites_to(before, after, false, levels) == is_rewritten(before, after, levels)
-
-  maps_go_by_entries()
-}
+// ## The second description: what rewriting the sample does
 
 // Says what every part of `after` is. It's written out by hand too.
 spec fn is_rewritten(before: Controller, after: Controller, levels: Levels) -> Bool {
@@ -222,6 +170,74 @@ spec fn is_keyed_rewritten(before: Keyed, after: Keyed, levels: Levels) -> Bool 
     and after.workers.keys() == before.workers.keys()
     and are_tasks_rewritten(before.workers.values(), after.workers.values(), levels)
     and after.pins.keys() == before.pins.keys()
+}
+
+// ## The walk agrees with both descriptions
+
+proof fn walk_sees_the_marked_fields(controller: Controller) {
+  claim Config.priority_values(controller, false) == marked_values(controller)
+}
+
+proof fn walk_means_the_same(before: Controller, after: Controller, levels: Levels) {
+  claim Config.rewrites_to(before, after, false, levels) == is_rewritten(before, after, levels)
+
+  maps_go_by_entries()
+}
+
+// ## Laws of `truncate`
+
+pub proof fn order_is_never_reversed(lower: u8, higher: u8, width: Width) {
+  require lower < higher
+
+  claim truncate(lower, width) <= truncate(higher, width)
+}
+
+// A designer who flashes the truncated record gets just what it says: the chip changes it no more.
+pub proof fn a_level_is_stable(priority: u8, width: Width) {
+  claim truncate(truncate(priority, width), width) == truncate(priority, width)
+}
+
+// ## Laws of `find_fields`
+
+pub fn just_the_marked_fields_are_found(controller: Controller) -> List<Field> {
+  claim result.map(field => field.value) == marked_values(controller)
+
+  find_fields(controller)
+}
+
+// ## Laws of `check`
+
+pub fn the_marked_fields_are_truncated(before: Controller, width: Width) -> Controller
+    fails BrokenRule {
+  claim if succeeds {
+    marked_values(result) == marked_values(before).map(value => truncate(value, width))
+  }
+
+  after = check(before, width).truncated
+
+  // `check` speaks of what the walk sees, so both records are tied to the hand-written list.
+  proof walk_sees_the_marked_fields(before)
+
+  // The same, for the result.
+  proof walk_sees_the_marked_fields(after)
+  after
+}
+
+pub fn nothing_else_is_changed(before: Controller, width: Width) -> Controller fails BrokenRule {
+  claim if succeeds { is_rewritten(before, result, :truncated(width)) }
+
+  after = check(before, width).truncated
+  proof walk_means_the_same(before, after, :truncated(width))
+  after
+}
+
+// `after` is a Controller, so it keeps every rule. The check fails only if there's no such record.
+pub fn only_a_broken_rule_fails(before: Controller, after: Controller, width: Width) -> Controller
+    fails BrokenRule {
+  claim if is_rewritten(before, after, :truncated(width)) { succeeds and identical(result, after) }
+
+  proof walk_means_the_same(before, after, :truncated(width))
+  check(before, width).truncated
 }
 
 // The harm that the package is for: two priorities end up out of their order, and nobody is told.
@@ -326,6 +342,8 @@ pub fn a_link_fails_just_when_it_breaks(link: Link, width: Width) -> Link fails 
   check(link, width).truncated
 }
 
+// ## Laws of `spread`
+
 // Lower stays lower, equal stays equal, and each priority is where the moves say.
 pub fn spreading_keeps_every_order(before: Controller, width: Width) -> Spread<Controller>
     fails TooMany | Crowded | BrokenBySpread {
@@ -408,6 +426,8 @@ pub fn full_width_has_room(controller: Controller) -> Controller
 
   no_room_means_no_placing(controller, controller, :truncated(8), 8)
 }
+
+// ## Laws of `spread_around`
 
 // Each field at one of the paths is just where truncation puts it, and still no order is lost.
 pub fn held_fields_are_only_truncated(before: Controller, width: Width, paths: [Str]) -> Controller
