@@ -3,12 +3,8 @@
 # spread around held fields that succeed, and ones that fail. Adding a package checks its guards for
 # any types, which its own build doesn't.
 set -e
-package=$PWD
-app=$(mktemp -d)
-trap 'rm -rf "$app"' EXIT
-cd "$app"
-cp "$package/package.stet" .
-mkdir src
+. test/shared/caller.sh
+
 cat > src/main.stet <<'END'
 import acme/priorities { Priority }
 
@@ -52,7 +48,6 @@ fn main() {
   _ = priorities.spread_around(radio, 4, paths) catch failure { Console.print("{failure}") }
 }
 END
-stet add "$package" acme/priorities
 stet build
 test "$(tmp/main)" = "16 1000000 240
 reserved 1000002 17

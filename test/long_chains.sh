@@ -2,12 +2,8 @@
 # Runs long chains of large records through a built program. A test can't, since it isn't optimized
 # and takes more stack for each level.
 set -e
-package=$PWD
-app=$(mktemp -d)
-trap 'rm -rf "$app"' EXIT
-cd "$app"
-cp "$package/package.stet" .
-mkdir src
+. test/shared/caller.sh
+
 cat > src/main.stet <<'END'
 import acme/priorities { Config, Priority, check, find_fields, spread, spread_around }
 
@@ -65,7 +61,6 @@ fn main() {
   show(cases(920, 0x48), cases(920, 0x40))
 }
 END
-stet add "$package" acme/priorities
 stet build
 printed=$(tmp/main)
 test "$printed" = "400 true

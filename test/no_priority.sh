@@ -2,18 +2,11 @@
 # A configuration whose type has no place for a priority would pass every check, so it has to stop
 # the caller's build.
 set -e
-package=$PWD
-app=$(mktemp -d)
-trap 'rm -rf "$app"' EXIT
-cd "$app"
-cp "$package/package.stet" .
-mkdir src
-echo 'fn main() {}' > src/main.stet
-stet add "$package" acme/priorities
+. test/shared/caller.sh
 
-# Checks a program that declares $1, and runs $2 with a `board` at hand.
-check_with() {
-  cat > src/main.stet <<END
+# Prints a program that declares $1, and runs $2 with a `board` at hand.
+program() {
+  cat <<END
 import acme/priorities { Priority }
 
 data Board { a: Priority, b: Priority, c: u8 where it < 0xf0, "priority" }
@@ -26,27 +19,22 @@ fn run(board: Board) {
 
 fn main() { run(Board { a: 0x41, b: 0x42, c: 0x42 }) }
 END
-  stet check > printed 2>&1
 }
 
-expect_refusal() {
-  if check_with "$1" "$2" || ! grep -q 'has no priority.*marks.*write.* type out' printed; then
-    echo "Expected \"has no priority\" for: $1 $2"
-    cat printed
-    exit 1
-  fi
+expect_no_priority() {
+  expect_refusal "$(program "$1" "$2")" 'has no priority. Check its marks, and write the type out'
 }
 
 for call in 'check(@, 4)' 'spread(@, 4)' 'spread_around(@, 4, [])' 'find_fields(@)'; do
   start="_ = priorities.${call%@*}" end=${call#*@}
-  expect_refusal '' "$start[board.a, board.c]$end"
-  expect_refusal '' "var pair = (board.a, board.b)
+  expect_no_priority '' "$start[board.a, board.c]$end"
+  expect_no_priority '' "var pair = (board.a, board.b)
   ${start}pair$end"
-  expect_refusal 'data Typo { a: u8 where it < 0xf0, "priorty", b: u8 } where b < 0xf0, "priorty"' \
+  expect_no_priority 'data Typo { a: u8 where it < 0xf0, "priorty", b: u8 } where b < 0xf0, "priorty"' \
     "${start}Typo { a: 0x41, b: 0x42 }$end"
-  expect_refusal 'table Irq | priority: Priority { uart | 0x41; spi | 0x42 }
+  expect_no_priority 'table Irq | priority: Priority { uart | 0x41; spi | 0x42 }
 data Enabled { irqs: List<Irq> }' "${start}Enabled { irqs: [:uart, :spi] }$end"
-  expect_refusal 'data Chain { byte: u8, next: Box<Chain>? }' \
+  expect_no_priority 'data Chain { byte: u8, next: Box<Chain>? }' \
     "${start}Chain { byte: 0x41, next: none }$end"
 done
 
@@ -69,8 +57,8 @@ for shape in X 'X?' 'List<X>' '[X; 2]' 'Set<X>' 'Map<X, u8>' 'Map<u8, X>' 'Box<X
   '(u8, X)' Named Short 'Holder<X>' 'Either<X>' 'Chain<X>' 'Ping<X>' '(Sealed, X)' \
   '(Chain<u8>, Chain<X>)' '(Pong<u8>, Ping<X>)' 'Holder<Holder<X>>'; do
   passing="_ = priorities.check(List<$shape>(), 4)"
-  expect_refusal "type X = u8 where it < 0xf0
+  expect_no_priority "type X = u8 where it < 0xf0
 $shapes" "$passing"
-  check_with "type X = u8 where it < 0xf0, \"priority\"
-$shapes" "$passing" || { echo "Expected $shape to build."; cat printed; exit 1; }
+  expect_to_build "$(program "type X = u8 where it < 0xf0, \"priority\"
+$shapes" "$passing")"
 done

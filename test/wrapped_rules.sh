@@ -2,12 +2,8 @@
 # A failure prints its rule on one line, since a script may take each later line for a group. This
 # isn't in tests/, where the formatter would unwrap these rules.
 set -e
-package=$PWD
-app=$(mktemp -d)
-trap 'rm -rf "$app"' EXIT
-cd "$app"
-cp "$package/package.stet" .
-mkdir src
+. test/shared/caller.sh
+
 cat > src/main.stet <<'END'
 import acme/priorities { BrokenBySpread, Priority }
 
@@ -32,7 +28,6 @@ fn main() {
   }
 }
 END
-stet add "$package" acme/priorities
 stet build --dev
 tmp/main > printed
 diff - printed <<'END'
