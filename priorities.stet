@@ -71,8 +71,7 @@ pub fn spread<T: Config>(config: T, width: Width) -> Spread<T>
   claim if succeeds { is_true_to(result, config, width) }
   claim if has_room(config, width, []) { succeeds or fails BrokenBySpread }
 
-  // Without this, the search for the second claim's proof gives up.
-  prove every value: u8 { not none_held[value] }
+  proof nothing_is_held()
   spread_holding(config, find_fields(config), none_held, width)
 }
 

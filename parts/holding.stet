@@ -14,6 +14,11 @@ type Held = [Bool; 256]
 
 const none_held: Held = [false; 256]
 
+// Without this, the search for a proof that `spread` finds any room there is gives up.
+proof fn nothing_is_held() {
+  claim every value: u8 { not none_held[value] }
+}
+
 fn find_held(fields: [Field], paths: [Str]) -> Held fails NoSuchPriority {
   claim succeeds == paths.all(path => names_a_field(path, fields))
   claim if fails unknown { is_first_unknown(unknown.path, paths, fields) }
