@@ -444,7 +444,6 @@ pub fn held_fields_are_only_truncated(before: Controller, width: Width, paths: [
 
   after = spread_around(before, width, paths).spread
   proof walk_sees_the_marked_fields(before)
-  proof walk_sees_the_marked_fields(after)
   after
 }
 

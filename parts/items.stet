@@ -41,10 +41,13 @@ inline fn collect_items<I: Items>(
   claim values_of(found) == values_of(old found) + values_in_items(items.all(), is_marked)
 
   for at in 0..items.count() {
+    // The items that are done have added just their priorities.
     invariant values_of(found)
       == values_of(old found) + values_in_items(items.all()[..at], is_marked)
 
     items.item(at).collect(path_of(at), is_marked, edit found)
+
+    // This one adds its own.
     proof one_more_item(items.all(), at, is_marked)
   }
 }
@@ -93,8 +96,10 @@ inline fn rewrite_items<I: Items>(
   }
 
   for at in 0..items.count() {
-    // Each item that's done is a rewriting of the original, and the only one.
+    // Each item that's done is a rewriting of the original.
     invariant every i in 0..at { before[i].rewrites_to(out[i], is_marked, levels) }
+
+    // It's also the only one.
     invariant every i in 0..at { rewrites_only_to(before[i], out[i], is_marked, levels) }
     invariant values_in_items(out[..at], is_marked)
       == levels_of(values_in_items(before[..at], is_marked), levels)
@@ -103,7 +108,11 @@ inline fn rewrite_items<I: Items>(
     }
 
     out[at] = items.item(at).rewritten(path_of(at), is_marked, levels)
+
+    // This item's priorities come after those that are done.
     proof one_more_item(out, at, is_marked)
+
+    // They did in the original too.
     proof one_more_item(before, at, is_marked)
   }
 }
@@ -133,7 +142,8 @@ spec fn breaks_a_rule<T: Config>(item: T, is_marked: Bool, levels: Levels) -> Bo
   every after: T { not item.rewrites_to(after, is_marked, levels) }
 }
 
-// The loops above are proved without this, but only after a long search.
+// A caller's release may have to prove the loops above for its own types. So they keep this and
+// their other steps, even where this package's types can do without them.
 proof fn one_more_item<T: Config>(items: [T], at: Int, is_marked: Bool) {
   require 0 <= at < items.size
 
